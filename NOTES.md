@@ -1,0 +1,13 @@
+# Notes
+
+## Open questions
+- "Corners too close for their transitions are refused together" could mean that both corners of a pair are named, or that every such pair is reported at once. The package does both: one failure lists each leg that's too short, with the points at its two ends and the length that it lacks.
+- The spec doesn't say whether a polyline can be closed. It's always open here, so its first and last points aren't corners, even if they're the same point.
+
+## Rules that must always hold
+1. The steering never jumps: curvature is continuous along the whole path, and is zero at both ends.
+2. No bend is tighter than the radius that I gave for it.
+3. Curvature never changes faster than I allowed.
+4. The pieces cover the path's length in order, with no gaps, so every distance along it has a pose.
+5. The path follows my polyline from its first point to its last, with no jump in position or heading.
+6. If corners are too close, I get no path. I'm told about all of them at once, and how much length is missing.
