@@ -1,0 +1,72 @@
+// One clothoid, and the pose at any distance along it.
+import vectors { Vec2 }
+import ./fresnel { UnitCurve, direction }
+
+// Past 2^53 radians, neighboring floats are whole radians apart and have no useful sine. This
+// leaves room for rounding below that.
+const max_heading = 1e15
+
+pub type Point = Vec2<F64>
+
+// A heading is in radians, from the x axis toward the y axis. Curvature is 1 / radius, and is
+// positive where the heading grows.
+pub data Pose { position: Point, heading: F64 = 0.0, curvature: F64 = 0.0 }
+
+// A curve whose curvature changes steadily with distance. Arcs and straights are clothoids too.
+pub type Clothoid {
+  pub readonly start: Pose,
+  pub readonly end_curvature: F64,
+  pub readonly length: F64,
+}
+
+pub type CurveProblem = bad_length | out_of_range
+
+CurveProblem is Shown {
+  fn text(self) -> Text {
+    match self {
+      :bad_length => "a clothoid's length must be positive and finite"
+      :out_of_range => "a clothoid's position, heading or curvature is too large, or isn't a number"
+    }
+  }
+}
+
+pub fn Clothoid.new(start: Pose, end_curvature: F64, length: F64) -> Clothoid fails CurveProblem {
+  if not is_positive(length) { fail :bad_length }
+
+  // The margin keeps rounding from taking a position to infinity.
+  reach = (max(start.position.x.abs(), start.position.y.abs()) + length) * 2.0
+  sweep = (start.curvature.abs() + end_curvature.abs()) * length
+  if not (reach.is_finite() and start.heading.abs() + sweep <= max_heading) { fail :out_of_range }
+
+  Clothoid { start, end_curvature, length }
+}
+
+// Returns the pose at a distance from the start, or none if that isn't from 0 to the length.
+pub fn Clothoid.at(self, distance: F64) -> Pose? {
+  if 0.0 <= distance <= @length { @pose_at(distance) } else { none }
+}
+
+pub fn Clothoid.end(self) -> Pose { @pose_at(@length) }
+
+internal fn Clothoid.pose_at(self, distance: F64) -> Pose {
+  curvature = @curvature_at(distance)
+  unit = UnitCurve {
+    start_curvature: @start.curvature * distance,
+    end_curvature: curvature * distance,
+  }
+
+  Pose {
+    position: @start.position + unit.end_point().rotate(direction(@start.heading)).scale(distance),
+    heading: @start.heading + (unit.start_curvature + unit.end_curvature) / 2.0,
+    curvature,
+  }
+}
+
+// Rounding mustn't miss the end's curvature or pass it, since that may be a bend's limit.
+fn Clothoid.curvature_at(self, distance: F64) -> F64 {
+  (from, to) = (@start.curvature, @end_curvature)
+  if distance == @length { return to }
+  (from + (to - from) * (distance / @length)).clamp(min(from, to), max(from, to))
+}
+
+internal fn is_positive(number: F64) -> Bool { 0.0 < number <= F64.max_value() }
