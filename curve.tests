@@ -43,3 +43,17 @@ test "a clothoid that's cut in two ends at the same place" (
   expect (end.position - whole.end().position).length() < 1e-10
   expect end.heading.is_near(whole.end().heading, 1e-12)
 }
+
+test "any numbers give a refusal or a finite pose" (start: Pose, end_curvature: F64, length: F64) {
+  curve = Clothoid(start, end_curvature, length) catch _ { return }
+  pose = curve.at(length * each(0.0, 0.3, 1.0)) else panic("the distance is on the curve")
+  expect pose.position.is_finite() and pose.heading.is_finite() and pose.curvature.is_finite()
+}
+
+test "the largest and smallest numbers give a refusal or a finite pose" {
+  sizes = [5e-324, 1e-300, 1e-7, 1.0, 4e14, 1e300, 8e307, 1.7e308]
+  start = Pose { ..origin, curvature: each(sizes) * each(-1.0, 0.0, 1.0) }
+  curve = Clothoid(start, each(sizes), each(sizes)) catch :out_of_range { return }
+  pose = curve.pose_at(curve.length * each(0.0, 0.3, 1.0))
+  expect pose.position.is_finite() and pose.heading.is_finite() and pose.curvature.is_finite()
+}

@@ -39,3 +39,21 @@ test "it matches the plain version" (start: i8, end: i8) {
   (a, b) = (F64(start) / 8.0, F64(end) / 8.0)
   expect (end_point(a, b) - plain_end_point(a, b, 4000)).length() < 1e-12
 }
+
+test "a tightly wound curve ends where integrating all of it does" (start: i8, end: i8) {
+  scale = each(2.0, 5.0, 40.0)
+  curve = UnitCurve { start_curvature: F64(start) * scale, end_curvature: F64(end) * scale }
+  expect (curve.end_point() - curve.integrate(0.0, 1.0)).length() < 1e-13
+}
+
+test "it matches the plain version with an inflection before, on, inside and after the curve" {
+  (a, b) = each((400.0, 401.0), (0.0, 500.0), (-700.0, 400.0), (-500.0, 0.0), (600.0, 30.0))
+  expect (end_point(a, b) - plain_end_point(a, b, 100_000)).length() < 1e-12
+}
+
+test "a spiral that winds a trillion times ends at its limit point" {
+  // C(x) and S(x) are within 1 / (pi * x) of a half.
+  x = 2e6
+  miss = (end_point(0.0, pi * x * x).scale(x) - vec2(0.5, 0.5)).length()
+  expect miss.is_near(1.0 / (pi * x), 1e-12)
+}
