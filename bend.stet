@@ -1,0 +1,53 @@
+// Fits a spiral, an arc and a second spiral into one corner.
+import ./curve { Clothoid, CurveProblem, Point, Pose }
+
+// The shape of a bend, which is symmetrical. Its peak is the curvature between its two spirals.
+// If the turn is slight, the spirals meet, and arc_length is 0.
+pub data Bend { turn: F64, peak: F64, spiral_length: F64, arc_length: F64 }
+
+// Returns the bend that turns by an angle as tightly as the radius and the rate allow.
+pub fn Bend.fit(turn: F64, radius: F64, max_rate: F64) -> Bend {
+  (angle, limit) = (turn.abs(), 1.0 / radius)
+
+  // A spiral ends when it reaches the limit, or has made half of the turn.
+  to_limit = limit / max_rate
+  to_half_turn = angle.sqrt() / max_rate.sqrt()
+
+  // If a length underflowed to 0, the curvature would jump.
+  spiral_length = max(min(to_limit, to_half_turn), F64.smallest_normal())
+
+  // The peak is taken from the rounded length, so that rounding can't break either limit.
+  peak = min(limit, max_rate * spiral_length)
+  arc_length = if to_limit < to_half_turn { max(angle / peak - spiral_length, 0.0) } else { 0.0 }
+  Bend { turn, peak: if turn < 0.0 { -peak } else { peak }, spiral_length, arc_length }
+}
+
+// Returns how far before the corner the bend starts, which is also how far after it the bend ends.
+pub fn Bend.setback(self) -> F64 fails CurveProblem {
+  var middle = @entry(Point { x: 0.0, y: 0.0 }, 0.0).end()
+  if @arc_length > 0.0 {
+    middle = arc_from(middle, @arc_length).pose_at(@arc_length / 2.0)
+  }
+
+  // The corner is where the bend's line of symmetry crosses the x axis.
+  middle.position.x + middle.position.y * (@turn / 2.0).tan()
+}
+
+// Returns the bend's curves in order, for a start at the end of a straight.
+pub fn Bend.curves(self, position: Point, heading: F64) -> List<Clothoid> fails CurveProblem {
+  entry = @entry(position, heading)
+  if @arc_length > 0.0 {
+    arc = arc_from(entry.end(), @arc_length)
+    [entry, arc, @exit(arc.end())]
+  } else {
+    [entry, @exit(entry.end())]
+  }
+}
+
+fn Bend.entry(self, position: Point, heading: F64) -> Clothoid {
+  Clothoid(Pose { position, heading }, @peak, @spiral_length)
+}
+
+fn arc_from(start: Pose, length: F64) -> Clothoid { Clothoid(start, start.curvature, length) }
+
+fn Bend.exit(self, start: Pose) -> Clothoid { Clothoid(start, 0.0, @spiral_length) }

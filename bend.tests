@@ -1,0 +1,40 @@
+import math { pi }
+import vectors { vec2 }
+import ./fresnel { direction }
+
+test "a right angle agrees with the surveyor's formulas" {
+  bend = Bend.fit(pi / 2.0, 100.0, 0.0002)
+  expect bend.peak == 0.01 and bend.spiral_length == 50.0
+  expect bend.arc_length.is_near(50.0 * pi - 50.0, 1e-12)
+
+  // These are the first terms of the series for the arc's shift and for its center's offset.
+  (length, radius) = (50.0, 100.0)
+  shift = length.powi(2) / (24.0 * radius) - length.powi(4) / (2688.0 * radius.powi(3))
+  offset = length / 2.0 - length.powi(3) / (240.0 * radius.powi(2))
+  expect bend.setback().is_near(radius + shift + offset, 1e-4)
+}
+
+test "a slight turn has no arc, and stays short of its radius" {
+  bend = Bend.fit(-0.02, 100.0, 0.0002)
+  expect bend.curves(vec2(0.0, 0.0), 0.0).size == 2
+  expect bend.spiral_length.is_near(10.0, 1e-14) and bend.peak.is_near(-0.002, 1e-17)
+}
+
+test "the arc appears just past the turn that the two spirals make" {
+  expect Bend.fit(0.25, 2.0, 1.0).arc_length == 0.0
+  expect Bend.fit(0.2501, 2.0, 1.0).arc_length.is_near(0.0002, 1e-15)
+}
+
+test "a bend leaves one leg and joins the other" {
+  turn = each(1e-12, 1e-3, 0.5, 1.0, 2.0, 3.0, 3.14) * each(1.0, -1.0)
+  bend = Bend.fit(turn, each(1e-6, 1.0, 300.0, 1e9), each(1e-9, 1e-3, 1.0, 1e12))
+  setback = bend.setback()
+  end = (bend.curves(vec2(-setback, 0.0), 0.0).last() else panic("a bend has curves")).end()
+  expect (end.position - direction(turn).scale(setback)).length() <= 1e-14 * setback
+  expect end.heading.is_near(turn, 1e-14 * turn.abs()) and end.curvature == 0.0
+}
+
+test "a spiral that's too short for a float still has a length" {
+  bend = Bend.fit(1.0, 1e200, 1e200)
+  expect bend.spiral_length > 0.0 and bend.peak == 1e-200
+}
