@@ -1,0 +1,73 @@
+// Finds a polyline's corners, and the legs between them.
+import math { pi, tau }
+import ./curve { Point }
+import ./problem { Problem }
+
+// A straight line between two points, each of which is a corner or an end of the polyline.
+pub data Leg {
+  from: Int,
+  to: Int,
+  direction: Point,
+  length: F64,
+  // The angle from the previous leg, which is 0 for the first.
+  turn: F64 = 0.0,
+  // This counts whole turns, so it doesn't jump at pi.
+  heading: F64,
+}
+
+// Returns the legs in order. A point that the polyline runs straight through isn't a corner, so it
+// doesn't end a leg, or take room from a bend.
+pub fn legs_of(points: [Point]) -> List<Leg> fails Problem {
+  if points.size < 2 { fail :too_few_points }
+  if points.find_where(point => not point.is_finite()) is some(index) { fail :bad_point(index) }
+
+  // A repeated point is refused and not merged, since its two radii could disagree.
+  for index in 1..points.size {
+    if points[index] == points[index - 1] { fail :repeated_point(index) }
+  }
+
+  var legs = List<Leg>(), from = 0
+  for to in 1..points.size {
+    leg = leg_between(points, from, to)
+    if to + 1 < points.size and runs_straight_on(points, leg) { continue }
+    legs.push(if legs.last() is some(previous) { leg.after(previous) } else { leg })
+    from = to
+  }
+
+  legs
+}
+
+// Returns how far rounding may have moved something that's worked out from two points.
+pub fn rounding_near(a: Point, b: Point) -> F64 {
+  8.0 * F64.epsilon() * max(a.max_abs_component(), b.max_abs_component())
+}
+
+fn leg_between(points: [Point], from: Int, to: Int) -> Leg fails Problem {
+  span = points[to] - points[from]
+  length = span.x.hypot(span.y)
+  if not length.is_finite() { fail :out_of_range }
+
+  // Scaling first keeps the direction accurate for the smallest floats.
+  direction = span.map(part => part / span.max_abs_component()).normalize()
+    else panic("a leg's ends are different points")
+
+  Leg { from, to, direction, length, heading: span.y.atan2(span.x) }
+}
+
+// Points along a slanted line are seldom exactly on it, so this allows for their rounding.
+fn runs_straight_on(points: [Point], leg: Leg) -> Bool fails Problem {
+  next = leg_between(points, leg.to, leg.to + 1)
+  offset = leg.direction.cross(next.direction).abs() * min(leg.length, next.length)
+  leg.direction.dot(next.direction) > 0.0
+    and offset <= rounding_near(points[leg.from], points[next.to])
+}
+
+// Returns this leg with the turn that leads into it.
+fn Leg.after(self, previous: Leg) -> Leg fails Problem {
+  turn = previous.direction.cross(@direction).atan2(previous.direction.dot(@direction))
+  if turn.abs() >= pi { fail :turns_back(@from) }
+
+  // Only whole turns are carried over. Adding up the angles would let the heading drift.
+  whole_turns = ((previous.heading + turn - @heading) / tau).round()
+  Leg { ..self, turn, heading: @heading + whole_turns * tau }
+}
