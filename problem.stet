@@ -1,20 +1,38 @@
 // Why a polyline can't be smoothed. Every index is into its points, counting from 0.
 
 pub type Problem =
+  | too_close(List<Shortfall>)
   | too_few_points
   | bad_point(Int)
   | repeated_point(Int)
   | turns_back(Int)
+  | wrong_radius_count
+  | bad_radius(Int)
+  | bad_rate
   | out_of_range
+
+// Two points that are too close for the bends between them, and how much farther apart they'd have
+// to be. Each is a corner or an end of the polyline.
+pub data Shortfall { from: Int, to: Int, missing: F64 }
 
 Problem is Shown {
   fn text(self) -> Text {
     match self {
+      :too_close(shortfalls) => shortfalls.map(shortfall => shortfall.text()).join("; ")
       :too_few_points => "a polyline needs at least two points"
       :bad_point(index) => "point {index} isn't finite"
       :repeated_point(index) => "point {index} is the same as the one before it"
       :turns_back(index) => "the polyline turns straight back at point {index}"
+      :wrong_radius_count => "there must be one radius for each point but the first and the last"
+      :bad_radius(index) => "the radius at point {index} must be positive and finite"
+      :bad_rate => "the limit on how fast curvature changes must be positive and finite"
       :out_of_range => "a distance is too large for a float"
     }
+  }
+}
+
+Shortfall is Shown {
+  fn text(self) -> Text {
+    "points {@from} and {@to} need to be {@missing} farther apart"
   }
 }

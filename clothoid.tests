@@ -1,0 +1,84 @@
+import math { pi }
+import vectors { vec2 }
+
+fn through(pairs: [(F64, F64)]) -> List<Point> { pairs.map(((x, y)) => vec2(x, y)) }
+
+fn shapes(track: Path) -> List<Shape> { track.pieces.map(piece => piece.shape()) }
+
+fn pose(track: Path, distance: F64) -> Pose { track.at(distance) else panic("it's on the path") }
+
+// A right angle with a radius of 100 and a rate of 0.0002 takes this much from each leg. The figure
+// comes from summing the Fresnel series in exact fractions.
+const setback = 125.9873515939464
+
+test "two points give a straight" {
+  track = smooth(through([(1.0, 1.0), (4.0, 5.0)]), [], 1.0)
+  expect shapes(track) == [:straight] and track.length == 5.0
+  expect (pose(track, 2.5).position - vec2(2.5, 3.0)).length() < 1e-15
+}
+
+test "a corner gets a spiral, an arc and a spiral" {
+  side = each(1.0, -1.0)
+  track = smooth(through([(0.0, 0.0), (200.0, 0.0), (200.0, 300.0 * side)]), [100.0], 0.0002)
+  expect shapes(track) == [:straight, :spiral, :arc, :spiral, :straight]
+  expect track.pieces.map(piece => piece.corner) == [none, 1, 1, 1, none]
+  expect track.length.is_near(500.0 - 2.0 * setback + 50.0 * pi + 50.0, 1e-12)
+  expect pose(track, 200.0 - setback + 25.0).curvature.is_near(0.005 * side, 1e-15)
+  expect pose(track, 200.0).curvature == 0.01 * side
+
+  end = pose(track, track.length)
+  expect (end.position - vec2(200.0, 300.0 * side)).length() < 1e-12
+  expect end.heading == pi / 2.0 * side and end.curvature == 0.0
+}
+
+test "a slight turn drops the arc" {
+  track = smooth(through([(0.0, 0.0), (200.0, 0.0), (400.0, 10.0)]), [100.0], 0.0002)
+  expect shapes(track) == [:straight, :spiral, :spiral, :straight]
+}
+
+test "a bend runs past a point that doesn't turn, and keeps its own radius" {
+  points = through([(0.0, 0.0), (199.0, 0.0), (200.0, 0.0), (200.0, 300.0)])
+  arc = smooth(points, [7.0, 100.0], 0.0002).pieces[2]
+  expect arc.corner == 2 and arc.curve.end_curvature == 0.01
+}
+
+test "every leg that's too short is reported at once, with the length that it lacks" {
+  points = through([(0.0, 0.0), (100.0, 0.0), (100.0, 900.0), (300.0, 900.0), (300.0, 910.0)])
+  _ = smooth(points, [100.0, 100.0, 100.0], 0.0002) catch :too_close(shortfalls) {
+    expect shortfalls.map(shortfall => (shortfall.from, shortfall.to)) == [(0, 1), (2, 3), (3, 4)]
+    expect shortfalls[0].missing.is_near(setback - 100.0, 1e-12)
+    expect shortfalls[1].missing.is_near(2.0 * setback - 200.0, 1e-12)
+    expect shortfalls[2].missing.is_near(setback - 10.0, 1e-12)
+    return
+  }
+
+  expect false
+}
+
+test "bends may touch, but not overlap" {
+  touching = through([(0.0, 0.0), (setback, 0.0), (setback, 2.0 * setback - 1e-13)])
+  track = smooth(touching + [vec2(500.0, touching[2].y)], [100.0, 100.0], 0.0002)
+  expect shapes(track) == [:spiral, :arc, :spiral, :spiral, :arc, :spiral, :straight]
+
+  overlapping = through([(0.0, 0.0), (setback - 1e-11, 0.0), (setback - 1e-11, 500.0)])
+  expect smooth(overlapping, [100.0], 0.0002) fails :too_close([Shortfall { from: 0, to: 1, .. }])
+}
+
+test "limits that make no sense are refused" {
+  points = through([(0.0, 0.0), (9.0, 0.0), (9.0, 9.0), (0.0, 9.0)])
+  bad = each(0.0, -1.0, F64.infinity(), F64.nan())
+  expect smooth(points, List.filled(each(0, 1, 3, 4), 1.0), 1.0) fails :wrong_radius_count
+  expect smooth(points, [1.0, bad], 1.0) fails :bad_radius(2)
+  expect smooth(points, [1.0, 1.0], bad) fails :bad_rate
+  expect smooth(points, [1.0, 1.7e308], 1.0) fails :out_of_range
+}
+
+test "a refusal reads as a sentence" {
+  refusal = Problem.too_close([
+    Shortfall { from: 1, to: 2, missing: 2.5 },
+    Shortfall { from: 4, to: 6, missing: 10.0 },
+  ])
+
+  expect refusal.text()
+    == "points 1 and 2 need to be 2.5 farther apart; points 4 and 6 need to be 10 farther apart"
+}
