@@ -11,3 +11,9 @@
 4. The pieces cover the path's length in order, with no gaps, so every distance along it has a pose.
 5. The path follows my polyline from its first point to its last, with no jump in position or heading.
 6. If corners are too close, I get no path. I'm told about all of them at once, and how much length is missing.
+
+## Other rules
+- A missing length is overstated by a billionth of the length that the leg needs, so that adding it is enough even though the moved points are rounded. Whether a leg fits is decided with no margin.
+- Bends may touch, with no straight between them, and a bend may start on the first point or end on the last.
+- A point counts as being on a straight line if it's off it by no more than a few roundings of the coordinates there. Its radius isn't used, but still has to be valid.
+- A piece's end is rounded up to the next float, so it can span a rounding more than its curve's length.

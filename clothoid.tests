@@ -44,11 +44,12 @@ test "a bend runs past a point that doesn't turn, and keeps its own radius" {
 
 test "every leg that's too short is reported at once, with the length that it lacks" {
   points = through([(0.0, 0.0), (100.0, 0.0), (100.0, 900.0), (300.0, 900.0), (300.0, 910.0)])
+  asked = setback * 1.000_000_001  // This has the margin for rounding.
   _ = smooth(points, [100.0, 100.0, 100.0], 0.0002) catch :too_close(shortfalls) {
     expect shortfalls.map(shortfall => (shortfall.from, shortfall.to)) == [(0, 1), (2, 3), (3, 4)]
-    expect shortfalls[0].missing.is_near(setback - 100.0, 1e-12)
-    expect shortfalls[1].missing.is_near(2.0 * setback - 200.0, 1e-12)
-    expect shortfalls[2].missing.is_near(setback - 10.0, 1e-12)
+    expect shortfalls[0].missing.is_near(asked - 100.0, 1e-12)
+    expect shortfalls[1].missing.is_near(2.0 * asked - 200.0, 1e-12)
+    expect shortfalls[2].missing.is_near(asked - 10.0, 1e-12)
     return
   }
 
@@ -56,11 +57,13 @@ test "every leg that's too short is reported at once, with the length that it la
 }
 
 test "bends may touch, but not overlap" {
-  touching = through([(0.0, 0.0), (setback, 0.0), (setback, 2.0 * setback - 1e-13)])
-  track = smooth(touching + [vec2(500.0, touching[2].y)], [100.0, 100.0], 0.0002)
+  room = Bend.fit(pi / 2.0, 100.0, 0.0002).setback()
+  touching = through([(0.0, 0.0), (room, 0.0), (room, 2.0 * room), (500.0, 2.0 * room)])
+  track = smooth(touching, [100.0, 100.0], 0.0002)
   expect shapes(track) == [:spiral, :arc, :spiral, :spiral, :arc, :spiral, :straight]
 
-  overlapping = through([(0.0, 0.0), (setback - 1e-11, 0.0), (setback - 1e-11, 500.0)])
+  less = room.nextafter(0.0)
+  overlapping = through([(0.0, 0.0), (less, 0.0), (less, 500.0)])
   expect smooth(overlapping, [100.0], 0.0002) fails :too_close([Shortfall { from: 0, to: 1, .. }])
 }
 

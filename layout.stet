@@ -2,15 +2,19 @@
 import ./bend { Bend }
 import ./curve { Clothoid, Point, Pose }
 import ./path { Path }
-import ./polyline { Leg, rounding_near }
+import ./polyline { Leg }
 import ./problem { Problem, Shortfall }
+
+// A missing length is overstated by this fraction of what the leg needs. Moving points apart rounds
+// their angles anew, so a leg that grew by exactly what it lacked would often be refused again.
+const margin = 1e-9
 
 // Lays a path along the legs. The bend at each index leads from that leg into the next.
 pub fn lay_out(points: [Point], legs: [Leg], bends: [Bend]) -> Path fails Problem {
   require legs.size == bends.size + 1
 
   setbacks = setbacks_of(bends)
-  shortfalls = shortfalls_of(points, legs, setbacks)
+  shortfalls = shortfalls_of(legs, setbacks)
   if not shortfalls.is_empty() { fail :too_close(shortfalls) }
   join(points, legs, bends, setbacks) catch _ { fail :out_of_range }
 }
@@ -29,18 +33,15 @@ fn setbacks_of(bends: [Bend]) -> List<F64> fails Problem {
   setbacks + [0.0]
 }
 
-// Returns what's left of a leg for its straight, which is negative if its bends overlap.
-fn spare_length(legs: [Leg], setbacks: [F64], index: Int) -> F64 {
-  legs[index].length - (setbacks[index] + setbacks[index + 1])
-}
+// Returns how much of a leg its two bends take up.
+fn needed_length(setbacks: [F64], index: Int) -> F64 { setbacks[index] + setbacks[index + 1] }
 
-// An overlap that's only rounding is let through. Otherwise a leg could be refused again after the
-// missing length had been added to it.
-fn shortfalls_of(points: [Point], legs: [Leg], setbacks: [F64]) -> List<Shortfall> {
+fn shortfalls_of(legs: [Leg], setbacks: [F64]) -> List<Shortfall> {
   var shortfalls = List<Shortfall>()
   for index, leg in legs {
-    missing = -spare_length(legs, setbacks, index)
-    if missing > rounding_near(points[leg.from], points[leg.to]) {
+    needed = needed_length(setbacks, index)
+    if needed > leg.length {
+      missing = needed - leg.length + needed * margin
       shortfalls.push(Shortfall { from: leg.from, to: leg.to, missing })
     }
   }
@@ -53,7 +54,7 @@ fn shortfalls_of(points: [Point], legs: [Leg], setbacks: [F64]) -> List<Shortfal
 fn join(points: [Point], legs: [Leg], bends: [Bend], setbacks: [F64]) -> Path {
   var path = Path.empty()
   for index, leg in legs {
-    spare = spare_length(legs, setbacks, index)
+    spare = leg.length - needed_length(setbacks, index)
     if spare > 0.0 {
       position = points[leg.from] + leg.direction.scale(setbacks[index])
       path.append(Clothoid(Pose { position, heading: leg.heading }, 0.0, spare), none)

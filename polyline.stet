@@ -38,7 +38,7 @@ pub fn legs_of(points: [Point]) -> List<Leg> fails Problem {
 }
 
 // Returns how far rounding may have moved something that's worked out from two points.
-pub fn rounding_near(a: Point, b: Point) -> F64 {
+fn rounding_near(a: Point, b: Point) -> F64 {
   8.0 * F64.epsilon() * max(a.max_abs_component(), b.max_abs_component())
 }
 

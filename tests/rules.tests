@@ -1,0 +1,137 @@
+// Tries the rules in NOTES.md on generated polylines, through what a user can call.
+import clothoid { Path, Point, Pose, Shortfall, smooth }
+import math { pi }
+import vectors { vec2 }
+
+// A turn at a corner, and the leg after it. Turns go up to nearly a half circle each way.
+data Move { turn: i8, radius: u8, length: u8 }
+
+data Plan { points: List<Point>, radii: List<F64>, max_rate: F64 }
+
+fn toward(heading: F64) -> Point { vec2(heading.cos(), heading.sin()) }
+
+// Turns are never 0, so that every point but the ends is a corner.
+fn Move.angle(self) -> F64 { (F64(@turn) + 0.5) * pi / 130.0 }
+
+// Each leg is longer by its entry in `extra`.
+fn plan_of(moves: [Move], rate: u8, extra: [F64]) -> Plan {
+  var heading = 2.0, points: List<Point> = [vec2(-310.5, 77.7)]
+  points.push(points[0] + toward(heading).scale(50.0 + extra[0]))
+  for index, move in moves {
+    heading += move.angle()
+    length = F64(move.length) + 1.0 + extra[index + 1]
+    points.push(points[index + 1] + toward(heading).scale(length))
+  }
+
+  radii = moves.map(move => F64(move.radius) / 4.0 + 0.3)
+  Plan { points, radii, max_rate: 0.001 * (F64(rate) + 1.0) }
+}
+
+fn Plan.smooth(self) -> Path { smooth(@points, @radii, @max_rate) }
+
+fn Plan.shortfalls(self) -> List<Shortfall> {
+  _ = @smooth() catch :too_close(shortfalls) { return shortfalls }
+  []
+}
+
+// Returns a plan whose legs were lengthened by a fraction of what they were said to lack.
+fn lengthened(moves: [Move], rate: u8, fraction: F64) -> Plan {
+  var extra = List.filled(moves.size + 1, 0.0)
+  for shortfall in plan_of(moves, rate, extra).shortfalls() {
+    extra[shortfall.from] = shortfall.missing * fraction
+  }
+
+  plan_of(moves, rate, extra)
+}
+
+fn pose(track: Path, distance: F64) -> Pose { track.at(distance) else panic("it's on the path") }
+
+test "adding the missing lengths is enough" (moves: List<Move>, rate: u8) {
+  expect lengthened(moves, rate, 1.0).shortfalls() == []
+}
+
+test "adding the missing lengths is enough for slight turns, which rounding affects most" {
+  moves = List.filled(4, Move { turn: 0, radius: 0, length: 0 })
+  expect lengthened(moves, 0, 1.0).shortfalls() == []
+}
+
+test "adding less than the missing lengths isn't" (moves: List<Move>, rate: u8) {
+  before = lengthened(moves, rate, 0.0).shortfalls()
+  after = lengthened(moves, rate, 0.999).shortfalls()
+  expect after.map(shortfall => shortfall.from) == before.map(shortfall => shortfall.from)
+}
+
+test "pieces join without a jump, from the first point to the last" (moves: List<Move>, rate: u8) {
+  plan = lengthened(moves, rate, each(1.0, 1.5))
+  track = plan.smooth()
+  var reached = Pose { position: plan.points[0], heading: 2.0 }, distance = 0.0
+  for piece in track.pieces {
+    start = pose(track, piece.start)
+    expect piece.start == distance and start.curvature == reached.curvature
+    expect (start.position - reached.position).length() < 1e-9
+    expect start.heading.is_near(reached.heading, 1e-10)
+    reached = piece.curve.end()
+    distance = piece.end
+  }
+
+  expect distance == track.length and reached.curvature == 0.0
+  expect (reached.position - plan.points[moves.size + 1]).length() < 1e-9
+}
+
+// This judges the bends by the positions alone, as a passenger would, and not by the curvature
+// that the path reports.
+test "the line itself keeps to the radii and the rate" (moves: List<Move>, rate: u8) {
+  plan = lengthened(moves.first_items(6), rate, 1.5)
+  track = plan.smooth()
+  step = 0.01
+  for piece in track.pieces {
+    limit = if piece.corner is some(corner) { 1.0 / plan.radii[corner - 1] } else { 0.0 }
+    for fraction in [0.0, 0.2, 0.5, 0.9] {
+      distance = piece.start + (piece.end - piece.start) * fraction
+      if distance < step or distance + 2.0 * step > track.length { continue }
+      here = measured_curvature(track, distance, step)
+      next = measured_curvature(track, distance + step, step)
+      expect (next - here).abs() <= plan.max_rate * step + 1e-6
+      expect here.abs() <= limit + plan.max_rate * step + 1e-6
+      expect here.is_near(pose(track, distance).curvature, plan.max_rate * step + 1e-6)
+
+      ahead = pose(track, distance + step).position - pose(track, distance - step).position
+      expect (ahead.scale(0.5 / step) - toward(pose(track, distance).heading)).length() < 1e-3
+    }
+  }
+}
+
+// Returns the angle between two chords of the path, divided by their length.
+fn measured_curvature(track: Path, distance: F64, step: F64) -> F64 {
+  behind = pose(track, distance).position - pose(track, distance - step).position
+  ahead = pose(track, distance + step).position - pose(track, distance).position
+  behind.cross(ahead).atan2(behind.dot(ahead)) / step
+}
+
+// A path that's accepted has to arrive, whatever the scale of its numbers.
+fn expect_refused_or_whole(plan: Plan) {
+  track = plan.smooth() catch _ { return }
+  size = plan.points.map(point => point.max_abs_component()).max() else panic("there are points")
+  tolerance = 1e-13 * size + 1e-300
+  var reached = plan.points[0]
+  for piece in track.pieces {
+    expect (pose(track, piece.start).position - reached).max_abs_component() <= tolerance
+    expect pose(track, piece.start + (piece.end - piece.start) / 3.0).position.is_finite()
+    reached = piece.curve.end().position
+  }
+
+  expect (reached - plan.points[plan.points.size - 1]).max_abs_component() <= tolerance
+}
+
+test "any numbers give a refusal or a whole path" (points: List<Point>, radius: F64, rate: F64) {
+  radii = List.filled(max(points.size - 2, 0), radius.abs())
+  expect_refused_or_whole(Plan { points, radii, max_rate: rate.abs() })
+}
+
+test "the largest and smallest numbers give a refusal or a whole path" {
+  sizes = [5e-324, 1e-300, 1e-150, 1e-9, 1.0, 1e9, 1e150, 1e300, 1.7e308]
+  size = each(sizes)
+  last = each(vec2(size, size), vec2(2.0 * size, 1e-12 * size), vec2(0.0, 1e-12 * size))
+  points: List<Point> = [vec2(0.0, 0.0), vec2(size, 0.0), last]
+  expect_refused_or_whole(Plan { points, radii: [each(sizes)], max_rate: each(sizes) })
+}
