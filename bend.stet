@@ -35,6 +35,18 @@ pub fn Bend.setback(self) -> F64 fails CurveProblem {
 
 // Returns the bend's curves in order, for a start at the end of a straight.
 pub fn Bend.curves(self, position: Point, heading: F64) -> List<Clothoid> fails CurveProblem {
+  claim if succeeds {
+    result.size >= 2
+      and result[0].start.curvature == 0.0
+      and result[result.size - 1].end_curvature == 0.0
+  }
+
+  claim if succeeds {
+    every index in 1..result.size {
+      result[index].start.curvature == result[index - 1].end_curvature
+    }
+  }
+
   entry = @entry(position, heading)
   if @arc_length > 0.0 {
     arc = arc_from(entry.end(), @arc_length)

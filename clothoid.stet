@@ -24,6 +24,8 @@ pub type Shortfall = problem.Shortfall
 // each corner. There's a radius for each point but those two, so radii[0] is for points[1].
 // max_rate is the most that curvature may change in one unit of distance.
 pub fn smooth(points: [Point], radii: [F64], max_rate: F64) -> Path fails Problem {
+  claim if succeeds { result.final_curvature() == 0.0 }
+
   legs = legs_of(points)
   if radii.size != points.size - 2 { fail :wrong_radius_count }
   if radii.find_where(radius => not is_positive(radius)) is some(at) { fail :bad_radius(at + 1) }

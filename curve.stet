@@ -18,6 +18,8 @@ pub type Clothoid {
   pub readonly end_curvature: F64,
   pub readonly length: F64,
 }
+  claim is_positive(@length) and @start.curvature.is_finite() and @end_curvature.is_finite()
+  claim (@end_curvature - @start.curvature).is_finite()
 
 pub type CurveProblem = bad_length | out_of_range
 
@@ -31,7 +33,14 @@ CurveProblem is Shown {
 }
 
 pub fn Clothoid.new(start: Pose, end_curvature: F64, length: F64) -> Clothoid fails CurveProblem {
+  claim if succeeds {
+    identical(result.start, start)
+      and result.end_curvature == end_curvature
+      and result.length == length
+  }
+
   if not is_positive(length) { fail :bad_length }
+  if not (end_curvature - start.curvature).is_finite() { fail :out_of_range }
 
   // The margin keeps rounding from taking a position to infinity.
   reach = (max(start.position.x.abs(), start.position.y.abs()) + length) * 2.0
@@ -49,6 +58,12 @@ pub fn Clothoid.at(self, distance: F64) -> Pose? {
 pub fn Clothoid.end(self) -> Pose { @pose_at(@length) }
 
 internal fn Clothoid.pose_at(self, distance: F64) -> Pose {
+  proved require 0.0 <= distance <= @length
+
+  claim @spans(result.curvature)
+  claim if distance == 0.0 { result.curvature == @start.curvature }
+  claim if distance == @length { result.curvature == @end_curvature }
+
   curvature = @curvature_at(distance)
   unit = UnitCurve {
     start_curvature: @start.curvature * distance,
@@ -67,6 +82,11 @@ fn Clothoid.curvature_at(self, distance: F64) -> F64 {
   (from, to) = (@start.curvature, @end_curvature)
   if distance == @length { return to }
   (from + (to - from) * (distance / @length)).clamp(min(from, to), max(from, to))
+}
+
+// Whether a curvature lies between those at the two ends.
+pub spec fn Clothoid.spans(self, curvature: F64) -> Bool {
+  @start.curvature <= curvature <= @end_curvature or @end_curvature <= curvature <= @start.curvature
 }
 
 internal fn is_positive(number: F64) -> Bool { 0.0 < number <= F64.max_value() }

@@ -52,8 +52,12 @@ fn shortfalls_of(legs: [Leg], setbacks: [F64]) -> List<Shortfall> {
 // Each straight and bend is placed from the polyline, and not from the end of the piece before it,
 // so errors don't build up along the path.
 fn join(points: [Point], legs: [Leg], bends: [Bend], setbacks: [F64]) -> Path {
+  claim if succeeds { result.final_curvature() == 0.0 }
+
   var path = Path.empty()
   for index, leg in legs {
+    invariant path.final_curvature() == 0.0
+
     spare = leg.length - needed_length(setbacks, index)
     if spare > 0.0 {
       position = points[leg.from] + leg.direction.scale(setbacks[index])
@@ -62,7 +66,12 @@ fn join(points: [Point], legs: [Leg], bends: [Bend], setbacks: [F64]) -> Path {
 
     if index < bends.size {
       position = points[leg.to] - leg.direction.scale(setbacks[index + 1])
-      for curve in bends[index].curves(position, leg.heading) { path.append(curve, leg.to) }
+      curves = bends[index].curves(position, leg.heading)
+      for at, curve in curves {
+        invariant path.final_curvature() == if at == 0 { 0.0 } else { curves[at - 1].end_curvature }
+
+        path.append(curve, leg.to)
+      }
     }
   }
 
