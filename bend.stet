@@ -1,5 +1,5 @@
 // Fits a spiral, an arc and a second spiral into one corner.
-import ./curve { Clothoid, CurveProblem, Point, Pose }
+import ./curve { Clothoid, CurveProblem, Point, Pose, is_positive }
 
 // The shape of a bend, which is symmetrical. Its peak is the curvature between its two spirals.
 // If the turn is slight, the spirals meet, and arc_length is 0.
@@ -7,6 +7,14 @@ pub data Bend { turn: F64, peak: F64, spiral_length: F64, arc_length: F64 }
 
 // Returns the bend that turns by an angle as tightly as the radius and the rate allow.
 pub fn Bend.fit(turn: F64, radius: F64, max_rate: F64) -> Bend {
+  proved require is_positive(radius), is_positive(max_rate), turn.is_finite()
+
+  claim result.peak.abs() <= 1.0 / radius
+  claim result.peak.abs() <= max_rate * result.spiral_length
+  claim every curve: Clothoid {
+    if result.includes(curve) { curve.keeps_to_rate(max_rate) }
+  }
+
   (angle, limit) = (turn.abs(), 1.0 / radius)
 
   // A spiral ends when it reaches the limit, or has made half of the turn.
@@ -47,6 +55,10 @@ pub fn Bend.curves(self, position: Point, heading: F64) -> List<Clothoid> fails 
     }
   }
 
+  claim if succeeds {
+    every curve in result { @includes(curve) }
+  }
+
   entry = @entry(position, heading)
   if @arc_length > 0.0 {
     arc = arc_from(entry.end(), @arc_length)
@@ -63,3 +75,10 @@ fn Bend.entry(self, position: Point, heading: F64) -> Clothoid {
 fn arc_from(start: Pose, length: F64) -> Clothoid { Clothoid(start, start.curvature, length) }
 
 fn Bend.exit(self, start: Pose) -> Clothoid { Clothoid(start, 0.0, @spiral_length) }
+
+// Whether a curve is one of this bend's spirals, or an arc at its peak.
+pub spec fn Bend.includes(self, curve: Clothoid) -> Bool {
+  (from, to) = (curve.start.curvature, curve.end_curvature)
+  is_spiral = (from == 0.0 and to == @peak) or (from == @peak and to == 0.0)
+  (is_spiral and curve.length == @spiral_length) or from == to == @peak
+}

@@ -24,7 +24,12 @@ pub type Shortfall = problem.Shortfall
 // each corner. There's a radius for each point but those two, so radii[0] is for points[1].
 // max_rate is the most that curvature may change in one unit of distance.
 pub fn smooth(points: [Point], radii: [F64], max_rate: F64) -> Path fails Problem {
-  claim if succeeds { result.final_curvature() == 0.0 }
+  claim if succeeds { result.length > 0.0 and result.final_curvature() == 0.0 }
+  claim if succeeds {
+    every piece in result.pieces {
+      keeps_to_radius(piece, radii) and piece.curve.keeps_to_rate(max_rate)
+    }
+  }
 
   legs = legs_of(points)
   if radii.size != points.size - 2 { fail :wrong_radius_count }
@@ -33,4 +38,18 @@ pub fn smooth(points: [Point], radii: [F64], max_rate: F64) -> Path fails Proble
 
   bends = legs[1..].map(leg => Bend.fit(leg.turn, radii[leg.from - 1], max_rate))
   lay_out(points, legs, bends)
+}
+
+// Returns the most curvature that a piece may have, which is none at all outside a bend.
+pub spec fn curvature_limit(piece: Piece, radii: [F64]) -> F64 {
+  if piece.corner is some(corner) and 1 <= corner <= radii.size {
+    1.0 / radii[corner - 1]
+  } else {
+    0.0
+  }
+}
+
+pub spec fn keeps_to_radius(piece: Piece, radii: [F64]) -> Bool {
+  limit = curvature_limit(piece, radii)
+  piece.curve.start.curvature.abs() <= limit and piece.curve.end_curvature.abs() <= limit
 }

@@ -89,4 +89,8 @@ pub spec fn Clothoid.spans(self, curvature: F64) -> Bool {
   @start.curvature <= curvature <= @end_curvature or @end_curvature <= curvature <= @start.curvature
 }
 
+pub spec fn Clothoid.keeps_to_rate(self, max_rate: F64) -> Bool {
+  (@end_curvature - @start.curvature).abs() <= max_rate * @length
+}
+
 internal fn is_positive(number: F64) -> Bool { 0.0 < number <= F64.max_value() }

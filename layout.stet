@@ -1,7 +1,7 @@
 // Shares out each leg of a polyline between its bends and a straight, and joins them into a path.
 import ./bend { Bend }
 import ./curve { Clothoid, Point, Pose }
-import ./path { Path }
+import ./path { Path, Piece }
 import ./polyline { Leg }
 import ./problem { Problem, Shortfall }
 
@@ -11,7 +11,10 @@ const margin = 1e-9
 
 // Lays a path along the legs. The bend at each index leads from that leg into the next.
 pub fn lay_out(points: [Point], legs: [Leg], bends: [Bend]) -> Path fails Problem {
-  require legs.size == bends.size + 1
+  proved require legs.size == bends.size + 1
+
+  claim if succeeds { result.length > 0.0 and result.final_curvature() == 0.0 }
+  claim if succeeds { result.pieces.all(piece => is_planned(piece, legs, bends)) }
 
   setbacks = setbacks_of(bends)
   shortfalls = shortfalls_of(legs, setbacks)
@@ -52,11 +55,16 @@ fn shortfalls_of(legs: [Leg], setbacks: [F64]) -> List<Shortfall> {
 // Each straight and bend is placed from the polyline, and not from the end of the piece before it,
 // so errors don't build up along the path.
 fn join(points: [Point], legs: [Leg], bends: [Bend], setbacks: [F64]) -> Path {
-  claim if succeeds { result.final_curvature() == 0.0 }
+  proved require legs.size == bends.size + 1, setbacks.size == legs.size + 1
+  proved require setbacks[0] == 0.0, setbacks[legs.size] == 0.0
+
+  claim if succeeds { result.length > 0.0 and result.final_curvature() == 0.0 }
+  claim if succeeds { result.pieces.all(piece => is_planned(piece, legs, bends)) }
 
   var path = Path.empty()
   for index, leg in legs {
-    invariant path.final_curvature() == 0.0
+    invariant path.final_curvature() == 0.0 and (index == 0 or path.length > 0.0)
+    invariant path.pieces.all(piece => is_planned(piece, legs, bends))
 
     spare = leg.length - needed_length(setbacks, index)
     if spare > 0.0 {
@@ -68,12 +76,22 @@ fn join(points: [Point], legs: [Leg], bends: [Bend], setbacks: [F64]) -> Path {
       position = points[leg.to] - leg.direction.scale(setbacks[index + 1])
       curves = bends[index].curves(position, leg.heading)
       for at, curve in curves {
+        invariant path.pieces.all(piece => is_planned(piece, legs, bends))
+        invariant at == 0 or path.length > 0.0
         invariant path.final_curvature() == if at == 0 { 0.0 } else { curves[at - 1].end_curvature }
 
-        path.append(curve, leg.to)
+        path.append(curve, legs[index + 1].from)
       }
     }
   }
 
   path
+}
+
+// Whether a piece is a straight, or a part of the bend at the corner that it names.
+pub spec fn is_planned(piece: Piece, legs: [Leg], bends: [Bend]) -> Bool {
+  corner = piece.corner else return piece.curve.start.curvature == piece.curve.end_curvature == 0.0
+  any index, bend in bends {
+    index + 1 < legs.size and legs[index + 1].from == corner and bend.includes(piece.curve)
+  }
 }

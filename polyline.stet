@@ -13,11 +13,16 @@ pub data Leg {
   turn: F64 = 0.0,
   // This counts whole turns, so it doesn't jump at pi.
   heading: F64,
-}
+} where length > 0.0, turn.abs() < pi
 
 // Returns the legs in order. A point that the polyline runs straight through isn't a corner, so it
 // doesn't end a leg, or take room from a bend.
 pub fn legs_of(points: [Point]) -> List<Leg> fails Problem {
+  claim if succeeds { result.size > 0 }
+  claim if succeeds {
+    every index in 1..result.size { 0 < result[index].from < points.size - 1 }
+  }
+
   if points.size < 2 { fail :too_few_points }
   if points.find_where(point => not point.is_finite()) is some(index) { fail :bad_point(index) }
 
