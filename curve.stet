@@ -60,7 +60,7 @@ pub fn Clothoid.end(self) -> Pose { @pose_at(@length) }
 internal fn Clothoid.pose_at(self, distance: F64) -> Pose {
   proved require 0.0 <= distance <= @length
 
-  claim @spans(result.curvature)
+  claim result.curvature == @curvature_at(distance) and @spans(result.curvature)
   claim if distance == 0.0 { result.curvature == @start.curvature }
   claim if distance == @length { result.curvature == @end_curvature }
 
@@ -84,6 +84,10 @@ fn Clothoid.curvature_at(self, distance: F64) -> F64 {
   (from + (to - from) * (distance / @length)).clamp(min(from, to), max(from, to))
 }
 
+internal fn is_positive(number: F64) -> Bool { 0.0 < number <= F64.max_value() }
+
+// The claims are written in these terms.
+
 // Whether a curvature lies between those at the two ends.
 pub spec fn Clothoid.spans(self, curvature: F64) -> Bool {
   @start.curvature <= curvature <= @end_curvature or @end_curvature <= curvature <= @start.curvature
@@ -93,4 +97,19 @@ pub spec fn Clothoid.keeps_to_rate(self, max_rate: F64) -> Bool {
   (@end_curvature - @start.curvature).abs() <= max_rate * @length
 }
 
-internal fn is_positive(number: F64) -> Bool { 0.0 < number <= F64.max_value() }
+// Along a spiral that leaves or joins a straight, the curvature is within rounding of a straight
+// line between its two ends. The prover only follows rounding for numbers that have a range.
+pub proof fn curvature_changes_steadily(curve: Clothoid, distance: F64) {
+  require 1e-20 <= curve.length <= 1e20, 0.0 <= distance <= curve.length
+  require curve.start.curvature.abs() <= 1e20, curve.end_curvature.abs() <= 1e20
+  require curve.start.curvature == 0.0 or curve.end_curvature == 0.0
+
+  spec change = curve.end_curvature - curve.start.curvature
+  spec steady = curve.start.curvature + change * (distance / curve.length)
+
+  claim (curve.curvature_at(distance) - steady).abs() <= 1e-14 * change.abs() + 1e-50 by {
+    cases curve.start.curvature == 0.0
+    cases curve.start.curvature < curve.end_curvature
+    cases distance == curve.length
+  }
+}

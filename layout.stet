@@ -40,6 +40,19 @@ fn setbacks_of(bends: [Bend]) -> List<F64> fails Problem {
 fn needed_length(setbacks: [F64], index: Int) -> F64 { setbacks[index] + setbacks[index + 1] }
 
 fn shortfalls_of(legs: [Leg], setbacks: [F64]) -> List<Shortfall> {
+  proved require setbacks.size == legs.size + 1
+
+  // Every leg that's too short is reported, and no other is.
+  claim every index in 0..legs.size {
+    if overlap(legs, setbacks, index) > 0.0 {
+      result.any(shortfall => reports(shortfall, legs, setbacks, index))
+    }
+  }
+
+  claim every shortfall in result {
+    any index in 0..legs.size { reports(shortfall, legs, setbacks, index) }
+  }
+
   var shortfalls = List<Shortfall>()
   for index, leg in legs {
     needed = needed_length(setbacks, index)
@@ -57,6 +70,9 @@ fn shortfalls_of(legs: [Leg], setbacks: [F64]) -> List<Shortfall> {
 fn join(points: [Point], legs: [Leg], bends: [Bend], setbacks: [F64]) -> Path {
   proved require legs.size == bends.size + 1, setbacks.size == legs.size + 1
   proved require setbacks[0] == 0.0, setbacks[legs.size] == 0.0
+
+  // No path is built from bends that overlap.
+  proved require every index in 0..legs.size { not (overlap(legs, setbacks, index) > 0.0) }
 
   claim if succeeds { result.length > 0.0 and result.final_curvature() == 0.0 }
   claim if succeeds { result.pieces.all(piece => is_planned(piece, legs, bends)) }
@@ -86,6 +102,23 @@ fn join(points: [Point], legs: [Leg], bends: [Bend], setbacks: [F64]) -> Path {
   }
 
   path
+}
+
+// Returns how much longer a leg's two setbacks are than the leg.
+spec fn overlap(legs: [Leg], setbacks: [F64], index: Int) -> F64 {
+  if 0 <= index < legs.size < setbacks.size {
+    setbacks[index] + setbacks[index + 1] - legs[index].length
+  } else {
+    0.0
+  }
+}
+
+// Whether a shortfall names a leg that's too short, and asks for at least what it lacks.
+spec fn reports(shortfall: Shortfall, legs: [Leg], setbacks: [F64], index: Int) -> Bool {
+  0 <= index < legs.size
+    and shortfall.from == legs[index].from
+    and shortfall.to == legs[index].to
+    and shortfall.missing >= overlap(legs, setbacks, index) > 0.0
 }
 
 // Whether a piece is a straight, or a part of the bend at the corner that it names.

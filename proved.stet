@@ -1,5 +1,5 @@
 // Laws about several calls. This file is only here for its proofs, and users can't import it.
-import ./clothoid { Point, Pose, curvature_limit, smooth }
+import ./clothoid { Point, curvature_limit, smooth }
 
 // Every distance along a smoothed path has a pose, and none is tighter than its corner's radius.
 pub fn no_pose_is_too_tight(
