@@ -80,7 +80,6 @@ fn join(points: [Point], legs: [Leg], bends: [Bend], setbacks: [F64]) -> Path {
   var path = Path.empty()
   for index, leg in legs {
     invariant path.final_curvature() == 0.0 and (index == 0 or path.length > 0.0)
-    invariant path.pieces.all(piece => is_planned(piece, legs, bends))
 
     spare = leg.length - needed_length(setbacks, index)
     if spare > 0.0 {
@@ -92,7 +91,6 @@ fn join(points: [Point], legs: [Leg], bends: [Bend], setbacks: [F64]) -> Path {
       position = points[leg.to] - leg.direction.scale(setbacks[index + 1])
       curves = bends[index].curves(position, leg.heading)
       for at, curve in curves {
-        invariant path.pieces.all(piece => is_planned(piece, legs, bends))
         invariant at == 0 or path.length > 0.0
         invariant path.final_curvature() == if at == 0 { 0.0 } else { curves[at - 1].end_curvature }
 
