@@ -13,7 +13,7 @@
 6. If corners are too close, I get no path. I'm told about all of them at once, and how much length is missing.
 
 ## Other rules
-- A missing length is overstated by a billionth of the length that the leg needs, so that adding it is enough even though the moved points are rounded. Whether a leg fits is decided with no margin.
+- A missing length is overstated by a billionth of the length that the leg needs, to allow for the rounding of the moved points. Far from the origin, rounding can change a very slight turn by more than that covers, and the leg is then refused again by a tiny length. Whether a leg fits is decided with no margin.
 - Bends may touch, with no straight between them, and a bend may start on the first point or end on the last.
 - A point counts as being on a straight line if it's off it by no more than a few roundings of the coordinates there. Its radius isn't used, but still has to be valid.
 - A piece's end is rounded up to the next float, so it can span a rounding more than its curve's length.
