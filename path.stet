@@ -55,6 +55,10 @@ pub fn Path.at(self, distance: F64) -> Pose? {
     @piece_at(distance) is some(piece) and piece.curve.spans(pose.curvature)
   }
 
+  claim if result is some(pose) and @piece_at(distance) is some(piece) {
+    identical(piece.curve.at(piece.along(distance)), some(pose))
+  }
+
   piece = try @piece_at(distance)
 
   // A piece's end was rounded up, so it can lie just past its curve's.
@@ -80,6 +84,9 @@ pub fn Path.piece_at(self, distance: F64) -> Piece? {
 pub spec fn Path.covers(self, distance: F64) -> Bool {
   @length > 0.0 and 0.0 <= distance <= @length
 }
+
+// Returns how far along a piece's curve a distance along the path is.
+pub spec fn Piece.along(self, distance: F64) -> F64 { min(distance - @start, @curve.length) }
 
 pub spec fn Path.final_curvature(self) -> F64 { curvature_after(@pieces, @pieces.size) }
 

@@ -78,6 +78,36 @@ test "pieces join without a jump, from the first point to the last" (moves: List
   expect (reached.position - plan.points[moves.size + 1]).length() < 1e-9
 }
 
+// Returns distances in order, which close in on each end of each piece until they're a float away.
+fn distances_near_joins(track: Path) -> List<F64> {
+  var distances = List<F64>()
+  for piece in track.pieces {
+    distances.extend([piece.start.nextafter(piece.end), piece.end.nextafter(piece.start)])
+    for power in 0..25 {
+      gap = (piece.end - piece.start) / 2.0 / 4.0.powi(power)
+      distances.extend([piece.start + gap, piece.end - gap])
+    }
+
+    distances.push(piece.start)
+  }
+
+  distances.sorted_by(distance => distance) + [track.length]
+}
+
+test "a pose never jumps, however close two distances are" (moves: List<Move>, rate: u8) {
+  plan = lengthened(moves.first_items(6), rate, each(1.0, 1.5))
+  track = plan.smooth()
+  most_curvature = 1.0 / (plan.radii.min() else F64.infinity())
+  distances = distances_near_joins(track)
+  for index in 1..distances.size {
+    (here, next) = (pose(track, distances[index - 1]), pose(track, distances[index]))
+    step = distances[index] - distances[index - 1]
+    expect (next.curvature - here.curvature).abs() <= plan.max_rate * step + 1e-15
+    expect (next.heading - here.heading).abs() <= most_curvature * step + 1e-13
+    expect (next.position - here.position).length() <= step + 1e-10
+  }
+}
+
 // This judges the bends by the positions alone, as a passenger would, and not by the curvature
 // that the path reports.
 test "the line itself keeps to the radii and the rate" (moves: List<Move>, rate: u8) {
