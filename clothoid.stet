@@ -27,7 +27,9 @@ pub fn smooth(points: [Point], radii: [F64], max_rate: F64) -> Path fails Proble
   claim if succeeds { result.length > 0.0 and result.final_curvature() == 0.0 }
   claim if succeeds {
     every piece in result.pieces {
-      keeps_to_radius(piece, radii) and piece.curve.keeps_to_rate(max_rate)
+      keeps_to_radius(piece, radii)
+        and piece.curve.keeps_to_rate(max_rate)
+        and piece.curve.is_simple()
     }
   }
 
@@ -50,6 +52,5 @@ pub spec fn curvature_limit(piece: Piece, radii: [F64]) -> F64 {
 }
 
 pub spec fn keeps_to_radius(piece: Piece, radii: [F64]) -> Bool {
-  limit = curvature_limit(piece, radii)
-  piece.curve.start.curvature.abs() <= limit and piece.curve.end_curvature.abs() <= limit
+  piece.curve.stays_within(curvature_limit(piece, radii))
 }

@@ -78,7 +78,7 @@ internal fn Clothoid.pose_at(self, distance: F64) -> Pose {
 }
 
 // Rounding mustn't miss the end's curvature or pass it, since that may be a bend's limit.
-fn Clothoid.curvature_at(self, distance: F64) -> F64 {
+internal fn Clothoid.curvature_at(self, distance: F64) -> F64 {
   (from, to) = (@start.curvature, @end_curvature)
   if distance == @length { return to }
   (from + (to - from) * (distance / @length)).clamp(min(from, to), max(from, to))
@@ -97,12 +97,21 @@ pub spec fn Clothoid.keeps_to_rate(self, max_rate: F64) -> Bool {
   (@end_curvature - @start.curvature).abs() <= max_rate * @length
 }
 
+pub spec fn Clothoid.stays_within(self, limit: F64) -> Bool {
+  @start.curvature.abs() <= limit and @end_curvature.abs() <= limit
+}
+
+// Whether this is a straight, an arc, or a spiral that has no curvature at one end.
+pub spec fn Clothoid.is_simple(self) -> Bool {
+  @start.curvature == @end_curvature or @start.curvature == 0.0 or @end_curvature == 0.0
+}
+
 // Along a spiral that leaves or joins a straight, the curvature is within rounding of a straight
 // line between its two ends. The prover only follows rounding for numbers that have a range.
 pub proof fn curvature_changes_steadily(curve: Clothoid, distance: F64) {
-  require 1e-20 <= curve.length <= 1e20, 0.0 <= distance <= curve.length
+  require 1e-40 <= curve.length <= 1e20, 0.0 <= distance <= curve.length
   require curve.start.curvature.abs() <= 1e20, curve.end_curvature.abs() <= 1e20
-  require curve.start.curvature == 0.0 or curve.end_curvature == 0.0
+  require curve.is_simple()
 
   spec change = curve.end_curvature - curve.start.curvature
   spec steady = curve.start.curvature + change * (distance / curve.length)

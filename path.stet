@@ -57,6 +57,7 @@ pub fn Path.at(self, distance: F64) -> Pose? {
 
   claim if result is some(pose) and @piece_at(distance) is some(piece) {
     identical(piece.curve.at(piece.along(distance)), some(pose))
+      and pose.curvature == piece.curve.curvature_at(piece.along(distance))
   }
 
   piece = try @piece_at(distance)

@@ -1,5 +1,7 @@
 // Laws about several calls. This file is only here for its proofs, and users can't import it.
 import ./clothoid { Point, curvature_limit, smooth }
+import ./proofs/rounding { Limits }
+import ./proofs/steering
 
 // Every distance along a smoothed path has a pose, and none is tighter than its corner's radius.
 pub fn no_pose_is_too_tight(
@@ -15,4 +17,31 @@ pub fn no_pose_is_too_tight(
   pose = track.at(distance) else return proof_only(false)
   piece = track.piece_at(distance) else return proof_only(false)
   proof_only(pose.curvature.abs() <= curvature_limit(piece, radii))
+}
+
+// Between any two distances, curvature changes by no more than the rate allows, apart from a
+// trillionth of the path's peak for rounding. So it can't jump, inside a piece or between two.
+pub proof fn steering_never_jumps(
+  points: [Point],
+  radii: [F64],
+  max_rate: F64,
+  peak: F64,
+  from: F64,
+  to: F64,
+) {
+  require 0.0 < max_rate <= 1e12, 1e-12 <= peak <= 1e12, from <= to
+
+  claim if smooth(points, radii, max_rate) returns track
+      and track.length <= 1e12
+      and (every piece in track.pieces { piece.curve.stays_within(peak) })
+      and track.at(from) is some(before)
+      and track.at(to) is some(after) {
+    (after.curvature - before.curvature).abs() <= max_rate * (to - from) + 1e-12 * peak
+  }
+
+  if smooth(points, radii, max_rate) returns track
+      and track.length <= 1e12
+      and (every piece in track.pieces { piece.curve.stays_within(peak) }) {
+    steering.along_path(Limits { rate: max_rate, peak }, track, from, to)
+  }
 }
