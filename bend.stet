@@ -15,6 +15,9 @@ pub fn Bend.fit(turn: F64, radius: F64, max_rate: F64) -> Bend {
     if result.includes(curve) { curve.keeps_to_rate(max_rate) }
   }
 
+  // A bend that's wider than it has to be could be refused for room that it doesn't need.
+  claim if is_in_range(turn, radius, max_rate) { result.is_tightest(turn, radius, max_rate) }
+
   (angle, limit) = (turn.abs(), 1.0 / radius)
 
   // A spiral ends when it reaches the limit, or has made half of the turn.
@@ -27,6 +30,27 @@ pub fn Bend.fit(turn: F64, radius: F64, max_rate: F64) -> Bend {
   // The peak is taken from the rounded length, so that rounding can't break either limit.
   peak = min(limit, max_rate * spiral_length)
   arc_length = if to_limit < to_half_turn { max(angle / peak - spiral_length, 0.0) } else { 0.0 }
+  proof if is_in_range(turn, radius, max_rate) {
+    prove 1e-13 <= limit <= 1e13
+    prove 1e-26 <= to_limit <= 1e38
+    prove 1e-15 <= to_half_turn <= 1e13
+    prove (max_rate * to_limit - limit).abs() <= 1e-14 * limit
+    prove (max_rate * to_half_turn * to_half_turn - angle).abs() <= 1e-14 * angle
+    prove peak > 0.0
+    prove (peak - max_rate * spiral_length).abs() <= 1e-13 * (max_rate * spiral_length) by {
+      cases to_limit < to_half_turn
+    }
+
+    prove is_about(peak, max_rate * spiral_length)
+    if to_limit < to_half_turn {
+      prove is_about(peak, limit)
+      prove is_about(peak * (spiral_length + arc_length), angle)
+    } else {
+      spirals_make_turn(angle, peak, max_rate * spiral_length, spiral_length)
+      prove is_about(peak * (spiral_length + arc_length), angle)
+    }
+  }
+
   Bend { turn, peak: if turn < 0.0 { -peak } else { peak }, spiral_length, arc_length }
 }
 
@@ -59,6 +83,8 @@ pub fn Bend.curves(self, position: Point, heading: F64) -> List<Clothoid> fails 
     every curve in result { @includes(curve) }
   }
 
+  claim if succeeds { result[0].end_curvature == @peak }
+
   entry = @entry(position, heading)
   if @arc_length > 0.0 {
     arc = arc_from(entry.end(), @arc_length)
@@ -76,9 +102,36 @@ fn arc_from(start: Pose, length: F64) -> Clothoid { Clothoid(start, start.curvat
 
 fn Bend.exit(self, start: Pose) -> Clothoid { Clothoid(start, 0.0, @spiral_length) }
 
-// Whether a curve is one of this bend's spirals, or an arc at its peak.
+// Whether a curve is one of this bend's spirals, or its arc.
 pub spec fn Bend.includes(self, curve: Clothoid) -> Bool {
   (from, to) = (curve.start.curvature, curve.end_curvature)
   is_spiral = (from == 0.0 and to == @peak) or (from == @peak and to == 0.0)
-  (is_spiral and curve.length == @spiral_length) or from == to == @peak
+  is_arc = from == to == @peak
+  (is_spiral and curve.length == @spiral_length) or (is_arc and curve.length == @arc_length)
+}
+
+// Whether a bend makes its whole turn, steers at the full rate, and only stops tightening when it
+// reaches its radius or has to start straightening.
+pub spec fn Bend.is_tightest(self, turn: F64, radius: F64, max_rate: F64) -> Bool {
+  @turn == turn
+    and (@peak < 0.0) == (turn < 0.0)
+    and is_about(@peak.abs() * (@spiral_length + @arc_length), turn.abs())
+    and is_about(@peak.abs(), max_rate * @spiral_length)
+    and (@arc_length == 0.0 or (@arc_length > 0.0 and is_about(@peak.abs(), 1.0 / radius)))
+}
+
+// The prover only follows rounding for numbers that have a range.
+pub spec fn is_in_range(turn: F64, radius: F64, max_rate: F64) -> Bool {
+  1e-16 <= turn.abs() <= 4.0 and 1e-12 <= radius <= 1e12 and 1e-24 <= max_rate <= 1e12
+}
+
+spec fn is_about(number: F64, exact: F64) -> Bool { (number - exact).abs() <= 1e-12 * exact }
+
+// Rounding a slight turn's peak down to its limit hardly changes the angle that its spirals make.
+proof fn spirals_make_turn(angle: F64, peak: F64, unlimited: F64, length: F64) {
+  require 1e-16 <= angle <= 4.0, 1e-15 <= length <= 1e13, 1e-40 <= unlimited <= 1e26
+  require 0.0 <= peak <= unlimited, (peak - unlimited).abs() <= 1e-13 * unlimited
+  require (unlimited * length - angle).abs() <= 1e-14 * angle
+
+  claim is_about(peak * length, angle)
 }

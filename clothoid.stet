@@ -3,11 +3,11 @@
 
 pub module
 
-import ./bend { Bend }
+import ./bend { Bend, is_in_range }
 import ./curve { is_positive }
-import ./layout { lay_out }
+import ./layout { follows_plan, lay_out }
 import ./path
-import ./polyline { legs_of }
+import ./polyline { Leg, legs_of }
 import ./problem
 
 pub type Point = curve.Point
@@ -33,13 +33,39 @@ pub fn smooth(points: [Point], radii: [F64], max_rate: F64) -> Path fails Proble
     }
   }
 
+  // Each corner has the bend that was fitted to it, and nothing else curves.
+  claim if succeeds {
+    legs_of(points) returns found and follows_plan(result, found, fit_bends(found, radii, max_rate))
+  }
+
   legs = legs_of(points)
   if radii.size != points.size - 2 { fail :wrong_radius_count }
   if radii.find_where(radius => not is_positive(radius)) is some(at) { fail :bad_radius(at + 1) }
   if not is_positive(max_rate) { fail :bad_rate }
 
-  bends = legs[1..].map(leg => Bend.fit(leg.turn, radii[leg.from - 1], max_rate))
-  lay_out(points, legs, bends)
+  lay_out(points, legs, fit_bends(legs, radii, max_rate))
+}
+
+// Returns the bend that leads into each leg but the first.
+fn fit_bends(legs: [Leg], radii: [F64], max_rate: F64) -> List<Bend> {
+  proved require legs.size > 0, is_positive(max_rate), radii.all(radius => is_positive(radius))
+  proved require every index in 1..legs.size { 1 <= legs[index].from <= radii.size }
+
+  // Each bend is as tight as its own corner's radius allows, whatever the other radii are.
+  claim result.size == legs.size - 1
+  claim every index, bend in result {
+    spec leg = legs[index + 1]
+    spec radius = radii[leg.from - 1]
+    if is_in_range(leg.turn, radius, max_rate) { bend.is_tightest(leg.turn, radius, max_rate) }
+  }
+
+  claim every index, bend in result {
+    bend.peak.abs() <= 1.0 / radii[legs[index + 1].from - 1] and every curve: Clothoid {
+      if bend.includes(curve) { curve.keeps_to_rate(max_rate) }
+    }
+  }
+
+  legs[1..].map(leg => Bend.fit(leg.turn, radii[leg.from - 1], max_rate))
 }
 
 // Returns the most curvature that a piece may have, which is none at all outside a bend.

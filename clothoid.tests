@@ -36,6 +36,18 @@ test "a slight turn drops the arc" {
   expect shapes(track) == [:straight, :spiral, :spiral, :straight]
 }
 
+test "each bend reaches its own radius, whichever of them is the widest" {
+  points = through([(0.0, 0.0), (900.0, 0.0), (900.0, 900.0), (0.0, 900.0), (0.0, 1800.0)])
+  radii = [each(16.0, 64.0, 256.0), each(16.0, 64.0, 256.0), each(16.0, 64.0, 256.0)]
+  arcs = smooth(points, radii, 1.0 / 128.0).pieces.filter(piece => piece.shape() == :arc)
+  expect arcs.map(arc => 1.0 / arc.curve.end_curvature) == [radii[0], radii[1], -radii[2]]
+}
+
+test "a tight bend isn't refused for the room that a wider one before it takes" {
+  points = through([(0.0, 0.0), (900.0, 0.0), (900.0, 900.0), (900.0 - setback - 1e-9, 900.0)])
+  expect smooth(points, [500.0, 100.0], 0.0002) succeeds
+}
+
 test "a bend runs past a point that doesn't turn, and keeps its own radius" {
   points = through([(0.0, 0.0), (199.0, 0.0), (200.0, 0.0), (200.0, 300.0)])
   arc = smooth(points, [7.0, 100.0], 0.0002).pieces[2]

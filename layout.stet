@@ -14,7 +14,7 @@ pub fn lay_out(points: [Point], legs: [Leg], bends: [Bend]) -> Path fails Proble
   proved require legs.size == bends.size + 1
 
   claim if succeeds { result.length > 0.0 and result.final_curvature() == 0.0 }
-  claim if succeeds { result.pieces.all(piece => is_planned(piece, legs, bends)) }
+  claim if succeeds { follows_plan(result, legs, bends) }
 
   setbacks = setbacks_of(bends)
   shortfalls = shortfalls_of(legs, setbacks)
@@ -75,11 +75,15 @@ fn join(points: [Point], legs: [Leg], bends: [Bend], setbacks: [F64]) -> Path {
   proved require every index in 0..legs.size { not (overlap(legs, setbacks, index) > 0.0) }
 
   claim if succeeds { result.length > 0.0 and result.final_curvature() == 0.0 }
-  claim if succeeds { result.pieces.all(piece => is_planned(piece, legs, bends)) }
+  claim if succeeds { follows_plan(result, legs, bends) }
 
   var path = Path.empty()
   for index, leg in legs {
     invariant path.final_curvature() == 0.0 and (index == 0 or path.length > 0.0)
+    invariant path.pieces.all(piece => is_planned(piece, legs, bends))
+    invariant every done in 0..min(index, bends.size) {
+      reaches(path.pieces, legs[done + 1].from, bends[done].peak)
+    }
 
     spare = leg.length - needed_length(setbacks, index)
     if spare > 0.0 {
@@ -93,6 +97,12 @@ fn join(points: [Point], legs: [Leg], bends: [Bend], setbacks: [F64]) -> Path {
       for at, curve in curves {
         invariant at == 0 or path.length > 0.0
         invariant path.final_curvature() == if at == 0 { 0.0 } else { curves[at - 1].end_curvature }
+        invariant path.pieces.all(piece => is_planned(piece, legs, bends))
+        invariant every done in 0..index {
+          reaches(path.pieces, legs[done + 1].from, bends[done].peak)
+        }
+
+        invariant at == 0 or reaches(path.pieces, legs[index + 1].from, bends[index].peak)
 
         path.append(curve, legs[index + 1].from)
       }
@@ -120,9 +130,23 @@ spec fn reports(shortfall: Shortfall, legs: [Leg], setbacks: [F64], index: Int) 
 }
 
 // Whether a piece is a straight, or a part of the bend at the corner that it names.
-pub spec fn is_planned(piece: Piece, legs: [Leg], bends: [Bend]) -> Bool {
+spec fn is_planned(piece: Piece, legs: [Leg], bends: [Bend]) -> Bool {
   corner = piece.corner else return piece.curve.start.curvature == piece.curve.end_curvature == 0.0
   any index, bend in bends {
     index + 1 < legs.size and legs[index + 1].from == corner and bend.includes(piece.curve)
   }
+}
+
+// Whether a path steers all the way to a curvature at a corner.
+spec fn reaches(pieces: [Piece], corner: Int, curvature: F64) -> Bool {
+  any piece in pieces {
+    piece.corner == corner and piece.curve.end_curvature == curvature
+  }
+}
+
+// Whether a path has only straights and these bends, and reaches the peak of each.
+pub spec fn follows_plan(path: Path, legs: [Leg], bends: [Bend]) -> Bool {
+  legs.size == bends.size + 1
+    and path.pieces.all(piece => is_planned(piece, legs, bends))
+    and every index, bend in bends { reaches(path.pieces, legs[index + 1].from, bend.peak) }
 }

@@ -78,6 +78,24 @@ test "pieces join without a jump, from the first point to the last" (moves: List
   expect (reached.position - plan.points[moves.size + 1]).length() < 1e-9
 }
 
+test "each bend is as tight as its own radius and the rate allow" (moves: List<Move>, rate: u8) {
+  plan = lengthened(moves, rate, 1.5)
+  track = plan.smooth()
+  for index, move in moves {
+    // Two spirals that meet at this curvature make the whole turn.
+    without_arc = (move.angle().abs() * plan.max_rate).sqrt()
+    peak = min(without_arc, 1.0 / plan.radii[index])
+    bend = track.pieces.filter(piece => piece.corner == index + 1)
+    expect bend.size == if peak < without_arc { 3 } else { 2 }
+
+    (entry, exit) = (bend[0], bend[bend.size - 1])
+    middle = pose(track, (entry.start + exit.end) / 2.0)
+    expect middle.curvature.is_near(if move.turn < 0 { -peak } else { peak }, 1e-9 * peak)
+    expect (entry.end - entry.start).is_near(peak / plan.max_rate, 1e-8)
+    expect (exit.end - exit.start).is_near(peak / plan.max_rate, 1e-8)
+  }
+}
+
 // Returns distances in order, which close in on each end of each piece until they're a float away.
 fn distances_near_joins(track: Path) -> List<F64> {
   var distances = List<F64>()
