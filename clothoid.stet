@@ -5,7 +5,7 @@ pub module
 
 import ./bend { Bend, is_in_range }
 import ./curve { is_positive }
-import ./layout { follows_plan, lay_out }
+import ./layout { follows_plan, has_short_leg, lay_out, lists_short_legs, setbacks_of }
 import ./path
 import ./polyline { Leg, legs_of }
 import ./problem
@@ -36,6 +36,23 @@ pub fn smooth(points: [Point], radii: [F64], max_rate: F64) -> Path fails Proble
   // Each corner has the bend that was fitted to it, and nothing else curves.
   claim if succeeds {
     legs_of(points) returns found and follows_plan(result, found, fit_bends(found, radii, max_rate))
+  }
+
+  // A refusal for want of room lists every leg that's too short, and there's at least one.
+  claim if fails :too_close(shortfalls) {
+    legs_of(points) returns found
+      and are_valid_limits(points, radii, max_rate)
+      and setbacks_of(fit_bends(found, radii, max_rate)) returns setbacks
+      and shortfalls.size > 0
+      and lists_short_legs(shortfalls, found, setbacks)
+  }
+
+  // A leg that's too short always gets that refusal.
+  claim if legs_of(points) returns found
+      and are_valid_limits(points, radii, max_rate)
+      and setbacks_of(fit_bends(found, radii, max_rate)) returns setbacks
+      and has_short_leg(found, setbacks) {
+    fails :too_close(_)
   }
 
   legs = legs_of(points)
@@ -79,4 +96,10 @@ pub spec fn curvature_limit(piece: Piece, radii: [F64]) -> F64 {
 
 pub spec fn keeps_to_radius(piece: Piece, radii: [F64]) -> Bool {
   piece.curve.stays_within(curvature_limit(piece, radii))
+}
+
+pub spec fn are_valid_limits(points: [Point], radii: [F64], max_rate: F64) -> Bool {
+  radii.size == points.size - 2
+    and is_positive(max_rate)
+    and radii.all(radius => is_positive(radius))
 }

@@ -68,6 +68,12 @@ test "every leg that's too short is reported at once, with the length that it la
   expect false
 }
 
+test "thousands of short legs are all reported, in order" {
+  stairs = List.filled_by(5001, index => vec2(F64((index + 1) / 2), F64(index / 2)))
+  expect smooth(stairs, List.filled(4999, 100.0), 0.0002) fails :too_close(shortfalls)
+    and shortfalls.map(shortfall => shortfall.from) == List.filled_by(5000, index => index)
+}
+
 test "bends may touch, but not overlap" {
   room = Bend.fit(pi / 2.0, 100.0, 0.0002).setback()
   touching = through([(0.0, 0.0), (room, 0.0), (room, 2.0 * room), (500.0, 2.0 * room)])

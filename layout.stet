@@ -15,6 +15,11 @@ pub fn lay_out(points: [Point], legs: [Leg], bends: [Bend]) -> Path fails Proble
 
   claim if succeeds { result.length > 0.0 and result.final_curvature() == 0.0 }
   claim if succeeds { follows_plan(result, legs, bends) }
+  claim if fails :too_close(refused) {
+    setbacks_of(bends) returns room and refused.size > 0 and lists_short_legs(refused, legs, room)
+  }
+
+  claim if setbacks_of(bends) returns room and has_short_leg(legs, room) { fails :too_close(_) }
 
   setbacks = setbacks_of(bends)
   shortfalls = shortfalls_of(legs, setbacks)
@@ -23,7 +28,14 @@ pub fn lay_out(points: [Point], legs: [Leg], bends: [Bend]) -> Path fails Proble
 }
 
 // Returns the length that's set aside at the start of each leg, and at the end of the last.
-fn setbacks_of(bends: [Bend]) -> List<F64> fails Problem {
+pub fn setbacks_of(bends: [Bend]) -> List<F64> fails Problem {
+  claim succeeds or fails :out_of_range
+  claim if succeeds {
+    result.size == bends.size + 2
+      and result[0] == result[bends.size + 1] == 0.0
+      and every index, bend in bends { bend.setback() returns own and result[index + 1] == own }
+  }
+
   var setbacks: List<F64> = [0.0]
   for bend in bends {
     setback = bend.setback() catch _ { fail :out_of_range }
@@ -42,23 +54,19 @@ fn needed_length(setbacks: [F64], index: Int) -> F64 { setbacks[index] + setback
 fn shortfalls_of(legs: [Leg], setbacks: [F64]) -> List<Shortfall> {
   proved require setbacks.size == legs.size + 1
 
-  // Every leg that's too short is reported, and no other is.
-  claim every index in 0..legs.size {
-    if overlap(legs, setbacks, index) > 0.0 {
-      result.any(shortfall => reports(shortfall, legs, setbacks, index))
-    }
-  }
-
-  claim every shortfall in result {
-    any index in 0..legs.size { reports(shortfall, legs, setbacks, index) }
-  }
+  claim lists_short_legs(result, legs, setbacks)
 
   var shortfalls = List<Shortfall>()
   for index, leg in legs {
+    invariant lists_first(index, shortfalls, legs, setbacks)
+
     needed = needed_length(setbacks, index)
+    prove range_list(0, index + 1) == range_list(0, index) + [index]
+    prove (needed > leg.length) == (overlap(legs, setbacks, index) > 0.0)
     if needed > leg.length {
       missing = needed - leg.length + needed * margin
       shortfalls.push(Shortfall { from: leg.from, to: leg.to, missing })
+      prove reports(shortfalls[shortfalls.size - 1], legs, setbacks, index)
     }
   }
 
@@ -121,12 +129,30 @@ spec fn overlap(legs: [Leg], setbacks: [F64], index: Int) -> F64 {
   }
 }
 
-// Whether a shortfall names a leg that's too short, and asks for at least what it lacks.
+// Whether a shortfall names a leg that's too short, and asks for what it lacks, and for at most a
+// billionth of the length that it needs on top of that.
 spec fn reports(shortfall: Shortfall, legs: [Leg], setbacks: [F64], index: Int) -> Bool {
-  0 <= index < legs.size
+  0 <= index < legs.size < setbacks.size
     and shortfall.from == legs[index].from
     and shortfall.to == legs[index].to
     and shortfall.missing >= overlap(legs, setbacks, index) > 0.0
+    and shortfall.missing
+      <= overlap(legs, setbacks, index) + (setbacks[index] + setbacks[index + 1]) * 1e-9
+}
+
+pub spec fn has_short_leg(legs: [Leg], setbacks: [F64]) -> Bool {
+  any index in 0..legs.size { overlap(legs, setbacks, index) > 0.0 }
+}
+
+// Whether every leg that's too short is reported once, in order, and no other is.
+pub spec fn lists_short_legs(shortfalls: [Shortfall], legs: [Leg], setbacks: [F64]) -> Bool {
+  lists_first(legs.size, shortfalls, legs, setbacks)
+}
+
+spec fn lists_first(count: Int, shortfalls: [Shortfall], legs: [Leg], setbacks: [F64]) -> Bool {
+  short = range_list(0, count).filter(index => overlap(legs, setbacks, index) > 0.0)
+  shortfalls.size == short.size
+    and every at, index in short { reports(shortfalls[at], legs, setbacks, index) }
 }
 
 // Whether a piece is a straight, or a part of the bend at the corner that it names.
