@@ -3,6 +3,7 @@
 ## Open questions
 - "Corners too close for their transitions are refused together" could mean that both corners of a pair are named, or that every such pair is reported at once. The package does both: one failure lists each leg that's too short, with the points at its two ends and the length that it lacks.
 - The spec doesn't say whether a polyline can be closed. It's always open here, so its first and last points aren't corners, even if they're the same point.
+- Is a turn still a corner if it's spread over so many points that each is within rounding of straight? Here it isn't. Each point is judged against the line from the last corner to the next point, so a leg can miss a point by a few roundings for every point that it runs through: 0.25 mm over 200,000 points at map coordinates in meters, in the worst case that was tried. Judging them all against the finished leg would stop that, but would put corners in most straights that are made by adding up a thousand steps, and a bend couldn't run past those.
 
 ## Rules that must always hold
 1. The steering never jumps: curvature is continuous along the whole path, and is zero at both ends.
@@ -15,5 +16,5 @@
 ## Other rules
 - A missing length is overstated by a billionth of the length that the leg needs, to allow for the rounding of the moved points. Far from the origin, rounding can change a very slight turn by more than that covers, and the leg is then refused again by a tiny length. Whether a leg fits is decided with no margin.
 - Bends may touch, with no straight between them, and a bend may start on the first point or end on the last.
-- A point counts as being on a straight line if it's off it by no more than a few roundings of the coordinates there. Its radius isn't used, but still has to be valid.
+- A point counts as being on a straight line if it's off it by no more than a few roundings of the coordinates there. That's 8 near an end of the line and 4 at its middle, where a rounding is 2^-52 of the largest coordinate of the line's ends. Its radius isn't used, but still has to be valid.
 - A piece's end is rounded up to the next float, so it can span a rounding more than its curve's length.

@@ -68,6 +68,23 @@ test "every leg that's too short is reported at once, with the length that it la
   expect false
 }
 
+test "a shortfall spans the points that its leg runs straight through" {
+  points = through([
+    (0.0, 0.0),
+    (60.0, 0.0),
+    (100.0, 0.0),
+    (100.0, 1.0),
+    (100.0, 150.0),
+    (100.0, 200.0),
+    (900.0, 200.0),
+  ])
+  asked = setback * 1.000_000_001
+  expect smooth(points, [1.0, 100.0, 2.0, 3.0, 100.0], 0.0002) fails :too_close([first, second])
+    and (first.from, first.to, second.from, second.to) == (0, 2, 2, 5)
+    and first.missing.is_near(asked - 100.0, 1e-12)
+    and second.missing.is_near(2.0 * asked - 200.0, 1e-12)
+}
+
 test "thousands of short legs are all reported, in order" {
   stairs = List.filled_by(5001, index => vec2(F64((index + 1) / 2), F64(index / 2)))
   expect smooth(stairs, List.filled(4999, 100.0), 0.0002) fails :too_close(shortfalls)

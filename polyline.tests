@@ -21,6 +21,46 @@ test "points along a slanted line aren't corners" (x: i16, y: i16, step_x: i8, s
   expect legs.map(leg => (leg.from, leg.to)) == [(0, 49)]
 }
 
+test "a point is on a line up to 8 roundings from it, wherever the line is and whatever its size" {
+  // These are whole numbers times a power of two, so only the offset is rounded.
+  scale = 2.0.powi(each(-900, 0, 900))
+  start = each(vec2(0.0, 0.0), vec2(-700.0, 300.0), vec2(500_000.0, -4_000_000.0)).scale(scale)
+  step = each(vec2(5.0, 0.0), vec2(0.0, -5.0), vec2(-3.0, 4.0))
+  end = start + step.scale(200.0 * scale)
+  rounding = F64.epsilon() * max(start.max_abs_component(), end.max_abs_component())
+
+  (roundings, legs) = each((0.0, 1), (7.0, 1), (-7.0, 1), (9.5, 2), (-9.5, 2))
+  offset = vec2(-step.y, step.x).scale(roundings * rounding / 5.0)
+  point = start + step.scale(each(1.0, 199.0) * scale) + offset
+  expect legs_of([start, point, end]).size == legs
+  expect legs_of([end, point, start]).size == legs
+
+  // Halfway along a line, the allowance is half as wide.
+  middle = start + step.scale(100.0 * scale) + offset.scale(0.5)
+  expect legs_of([start, middle, end]).size == legs
+}
+
+test "a straight that's made by adding up a thousand steps is one leg" (heading: i8) {
+  var points: List<Point> = [vec2(-310.5, 77.7)]
+  for index in 0..1000 {
+    points.push(points[index] + vec2(F64(heading).cos(), F64(heading).sin()))
+  }
+
+  expect legs_of(points).size == 1
+}
+
+test "a gentle curve strays from its legs by no more than 8 roundings for each point" {
+  // Each point is well within a rounding of the line between its neighbors.
+  bow = each(1e-12, 1e-11, 1e-10)
+  points = List.filled_by(20_000, index => vec2(F64(index), 4e6 + bow * F64(index * index)))
+  for leg in legs_of(points) {
+    limit = 8.0 * F64.epsilon() * 4e6 * F64(leg.to - leg.from)
+    for point in points[leg.from..leg.to] {
+      expect leg.direction.cross(point - points[leg.from]).abs() <= limit
+    }
+  }
+}
+
 test "a very slight turn is still a corner" {
   expect legs_through([(0.0, 0.0), (100.0, 0.0), (200.0, 1e-10)]).size == 2
 }

@@ -1,5 +1,5 @@
 // Tries the rules in NOTES.md on generated polylines, through what a user can call.
-import clothoid { Path, Point, Pose, Shortfall, smooth }
+import clothoid { Path, Piece, Point, Pose, Shortfall, smooth }
 import math { pi }
 import vectors { vec2 }
 
@@ -94,6 +94,46 @@ test "each bend is as tight as its own radius and the rate allow" (moves: List<M
     expect (entry.end - entry.start).is_near(peak / plan.max_rate, 1e-8)
     expect (exit.end - exit.start).is_near(peak / plan.max_rate, 1e-8)
   }
+}
+
+// Returns a plan with up to three more points along each leg, and where its old points went. Each
+// stop says how many a leg gets, where they are and what radius they have.
+fn Plan.with_stops(self, stops: [u8]) -> (Plan, List<Int>) {
+  var points: List<Point> = [@points[0]], radii = List<F64>(), moved_to: List<Int> = [0]
+  for index in 1..@points.size {
+    (from, to) = (@points[index - 1], @points[index])
+    stop = stops.get(index - 1) else 1
+    for count in 1..=Int(stop % 4) {
+      points.push(from + (to - from).scale((F64(count) - F64(stop) / 256.0) / F64(stop % 4)))
+      radii.push(F64(stop) / 2.0)
+    }
+
+    moved_to.push(points.size)
+    points.push(to)
+    if @radii.get(index - 1) is some(radius) { radii.push(radius) }
+  }
+
+  (Plan { ..self, points, radii }, moved_to)
+}
+
+test "points along a leg don't change the path" (moves: List<Move>, rate: u8, stops: List<u8>) {
+  plan = lengthened(moves, rate, each(1.0, 1.5))
+  (stopping, moved_to) = plan.with_stops(stops)
+  expect stopping.smooth().pieces == plan.smooth().pieces.map(piece => {
+    Piece { ..piece, corner: piece.corner.map(corner => moved_to[corner]) }
+  })
+}
+
+test "points along a leg don't change what it lacks" (
+  moves: List<Move>,
+  rate: u8,
+  stops: List<u8>,
+) {
+  plan = lengthened(moves, rate, 0.0)
+  (stopping, moved_to) = plan.with_stops(stops)
+  expect stopping.shortfalls() == plan.shortfalls().map(shortfall => {
+    Shortfall { ..shortfall, from: moved_to[shortfall.from], to: moved_to[shortfall.to] }
+  })
 }
 
 // Returns distances in order, which close in on each end of each piece until they're a float away.
