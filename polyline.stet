@@ -23,6 +23,11 @@ pub fn legs_of(points: [Point]) -> List<Leg> fails Problem {
     every index in 1..result.size { 0 < result[index].from < points.size - 1 }
   }
 
+  // The legs run end to end from the first point to the last, so no stretch goes unchecked.
+  claim if succeeds {
+    are_chained(result, points) and point_after(result, result.size) == points.size - 1
+  }
+
   if points.size < 2 { fail :too_few_points }
   if points.find_where(point => not point.is_finite()) is some(index) { fail :bad_point(index) }
 
@@ -33,6 +38,9 @@ pub fn legs_of(points: [Point]) -> List<Leg> fails Problem {
 
   var legs = List<Leg>(), from = 0
   for to in 1..points.size {
+    invariant 0 <= from < to and are_chained(legs, points) and point_after(legs, legs.size) == from
+    invariant to < points.size or from == points.size - 1
+
     leg = leg_between(points, from, to)
     if to + 1 < points.size and runs_straight_on(points, leg) { continue }
     legs.push(if legs.last() is some(previous) { leg.after(previous) } else { leg })
@@ -48,6 +56,10 @@ fn rounding_near(a: Point, b: Point) -> F64 {
 }
 
 fn leg_between(points: [Point], from: Int, to: Int) -> Leg fails Problem {
+  claim if succeeds {
+    result.from == from and result.to == to and result.is_measured_on(points)
+  }
+
   span = points[to] - points[from]
   length = span.x.hypot(span.y)
   if not length.is_finite() { fail :out_of_range }
@@ -75,4 +87,23 @@ fn Leg.after(self, previous: Leg) -> Leg fails Problem {
   // Only whole turns are carried over. Adding up the angles would let the heading drift.
   whole_turns = ((previous.heading + turn - @heading) / tau).round()
   Leg { ..self, turn, heading: @heading + whole_turns * tau }
+}
+
+// The claims are written in these terms.
+
+// Whether a leg's length is the distance between its two points.
+spec fn Leg.is_measured_on(self, points: [Point]) -> Bool {
+  points.get(@from) is some(from)
+    and points.get(@to) is some(to)
+    and @length == (to.x - from.x).hypot(to.y - from.y)
+}
+
+spec fn point_after(legs: [Leg], count: Int) -> Int {
+  if 0 < count <= legs.size { legs[count - 1].to } else { 0 }
+}
+
+spec fn are_chained(legs: [Leg], points: [Point]) -> Bool {
+  every index, leg in legs {
+    point_after(legs, index) == leg.from < leg.to and leg.is_measured_on(points)
+  }
 }
