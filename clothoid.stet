@@ -55,6 +55,17 @@ pub fn smooth(points: [Point], radii: [F64], max_rate: F64) -> Path fails Proble
     fails :too_close(_)
   }
 
+  // Nothing is blamed that isn't at fault.
+  claim if fails :too_few_points { points.size < 2 }
+  claim if fails :bad_point(at) { points.get(at) is some(point) and not point.is_finite() }
+  claim if fails :repeated_point(at) { 0 < at < points.size and points[at] == points[at - 1] }
+  claim if fails :wrong_radius_count { radii.size != points.size - 2 }
+  claim if fails :bad_radius(at) {
+    radii.get(at - 1) is some(radius) and not is_positive(radius)
+  }
+
+  claim if fails :bad_rate { not is_positive(max_rate) }
+
   legs = legs_of(points)
   if radii.size != points.size - 2 { fail :wrong_radius_count }
   if radii.find_where(radius => not is_positive(radius)) is some(at) { fail :bad_radius(at + 1) }

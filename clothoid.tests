@@ -120,3 +120,8 @@ test "a refusal reads as a sentence" {
   expect refusal.text()
     == "points 1 and 2 need to be 2.5 farther apart; points 4 and 6 need to be 10 farther apart"
 }
+
+test "a refusal that's about one point names it" {
+  refusal = each(Problem.bad_point(7), :repeated_point(7), :turns_back(7), :bad_radius(7))
+  expect refusal.text().contains("point 7")
+}

@@ -84,7 +84,11 @@ internal fn Clothoid.curvature_at(self, distance: F64) -> F64 {
   (from + (to - from) * (distance / @length)).clamp(min(from, to), max(from, to))
 }
 
-internal fn is_positive(number: F64) -> Bool { 0.0 < number <= F64.max_value() }
+internal fn is_positive(number: F64) -> Bool {
+  claim result == (number > 0.0 and number.is_finite())
+
+  0.0 < number <= F64.max_value()
+}
 
 // The claims are written in these terms.
 
