@@ -52,6 +52,9 @@ pub fn Clothoid.new(start: Pose, end_curvature: F64, length: F64) -> Clothoid fa
 
 // Returns the pose at a distance from the start, or none if that isn't from 0 to the length.
 pub fn Clothoid.at(self, distance: F64) -> Pose? {
+  claim (result is not none) == (0.0 <= distance <= @length)
+  claim if result is some(pose) { pose.curvature == @curvature_at(distance) }
+
   if 0.0 <= distance <= @length { @pose_at(distance) } else { none }
 }
 
