@@ -55,10 +55,27 @@ test "adding the missing lengths is enough for slight turns, which rounding affe
   expect lengthened(moves, 0, 1.0).shortfalls() == []
 }
 
-test "adding less than the missing lengths isn't" (moves: List<Move>, rate: u8) {
-  before = lengthened(moves, rate, 0.0).shortfalls()
-  after = lengthened(moves, rate, 0.999).shortfalls()
+// Adds a thousandth less than each leg lacks. What's reported also has a margin, of a billionth of
+// the length that the leg needs, so that comes off first.
+fn expect_less_is_refused(moves: [Move], rate: u8) {
+  plan = lengthened(moves, rate, 0.0)
+  before = plan.shortfalls()
+  var extra = List.filled(moves.size + 1, 0.0)
+  for shortfall in before {
+    needed = (plan.points[shortfall.to] - plan.points[shortfall.from]).length() + shortfall.missing
+    extra[shortfall.from] = (shortfall.missing - 1e-9 * needed) * 0.999
+  }
+
+  after = plan_of(moves, rate, extra).shortfalls()
   expect after.map(shortfall => shortfall.from) == before.map(shortfall => shortfall.from)
+}
+
+test "adding less than the missing lengths isn't" (moves: List<Move>, rate: u8) {
+  expect_less_is_refused(moves, rate)
+}
+
+test "adding less isn't enough for a leg that very nearly fits" {
+  expect_less_is_refused([Move { turn: 63, radius: 206, length: 0 }], 216)
 }
 
 test "pieces join without a jump, from the first point to the last" (moves: List<Move>, rate: u8) {
