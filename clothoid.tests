@@ -31,6 +31,15 @@ test "a corner gets a spiral, an arc and a spiral" {
   expect end.heading == pi / 2.0 * side and end.curvature == 0.0
 }
 
+test "a hairpin is accepted if it has room, however nearly it turns back" {
+  gap = each(1.0, 1e-3, 1e-6)
+  track = smooth(through([(0.0, 0.0), (1000.0, 0.0), (0.0, gap)]), [gap / 10.0], 1000.0 / gap / gap)
+  expect shapes(track) == [:straight, :spiral, :arc, :spiral, :straight]
+  expect (track.pieces[3].curve.end().position - track.pieces[4].curve.start.position).length()
+    < 1e-12
+  expect pose(track, track.length).heading.is_near(pi - (gap / 1000.0).atan(), 1e-15)
+}
+
 test "a slight turn drops the arc" {
   track = smooth(through([(0.0, 0.0), (200.0, 0.0), (400.0, 10.0)]), [100.0], 0.0002)
   expect shapes(track) == [:straight, :spiral, :spiral, :straight]

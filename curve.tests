@@ -30,6 +30,14 @@ test "numbers that can't be evaluated are refused" {
   expect Clothoid(Pose { ..origin, curvature: bad }, 0.0, 1.0) fails :out_of_range
 }
 
+test "a heading may reach 10^15 radians, and no more" {
+  circling = Pose { ..origin, curvature: each(1.0, -1.0) }
+  expect Clothoid(circling, circling.curvature, 5e14) succeeds
+  expect Clothoid(circling, circling.curvature, 1.1e15) fails :out_of_range
+  expect Clothoid(Pose { ..origin, heading: 1e15 }, 0.0, 1.0) succeeds
+  expect Clothoid(Pose { ..origin, heading: 1.1e15 }, 0.0, 1.0) fails :out_of_range
+}
+
 test "a clothoid that's cut in two ends at the same place" (
   from: i8,
   to: i8,

@@ -213,6 +213,23 @@ fn measured_curvature(track: Path, distance: F64, step: F64) -> F64 {
   behind.cross(ahead).atan2(behind.dot(ahead)) / step
 }
 
+// The tests below this one allow a refusal, so they'd pass if large or small tracks were refused.
+test "a track that fits is the same in any unit of length" (moves: List<Move>, rate: u8) {
+  plan = lengthened(moves.first_items(6), rate, 1.5)
+  unit = 2.0.powi(each(-400, -30, 30, 400))
+  points: List<Point> = plan.points.map(point => point.scale(unit))
+  scaled = smooth(points, plan.radii.map(radius => radius * unit), plan.max_rate / unit / unit)
+  track = plan.smooth()
+  expect scaled.pieces.size == track.pieces.size
+  for step in 0..=16 {
+    fraction = F64(step) / 16.0
+    (here, there) = (pose(track, track.length * fraction), pose(scaled, scaled.length * fraction))
+    expect (there.position.scale(1.0 / unit) - here.position).length() < 1e-9
+    expect there.heading.is_near(here.heading, 1e-10)
+    expect (there.curvature * unit).is_near(here.curvature, 1e-10)
+  }
+}
+
 // A path that's accepted has to arrive, whatever the scale of its numbers.
 fn expect_refused_or_whole(plan: Plan) {
   track = plan.smooth() catch _ { return }
