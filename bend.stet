@@ -30,9 +30,9 @@ pub fn Bend.fit(turn: F64, radius: F64, max_rate: F64) -> Bend {
   // The peak is taken from the rounded length, so that rounding can't break either limit.
   peak = min(limit, max_rate * spiral_length)
   arc_length = if to_limit < to_half_turn { max(angle / peak - spiral_length, 0.0) } else { 0.0 }
+
+  // Each length solves its equation to within rounding, and the shorter one decides the peak.
   proof if is_in_range(turn, radius, max_rate) {
-    prove 1e-13 <= limit <= 1e13
-    prove 1e-26 <= to_limit <= 1e38
     prove 1e-15 <= to_half_turn <= 1e13
     prove (max_rate * to_limit - limit).abs() <= 1e-14 * limit
     prove (max_rate * to_half_turn * to_half_turn - angle).abs() <= 1e-14 * angle

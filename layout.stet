@@ -103,13 +103,7 @@ fn join(points: [Point], legs: [Leg], bends: [Bend], setbacks: [F64]) -> Path {
       position = points[leg.to] - leg.direction.scale(setbacks[index + 1])
       curves = bends[index].curves(position, leg.heading)
       for at, curve in curves {
-        invariant at == 0 or path.length > 0.0
         invariant path.final_curvature() == if at == 0 { 0.0 } else { curves[at - 1].end_curvature }
-        invariant path.pieces.all(piece => is_planned(piece, legs, bends))
-        invariant every done in 0..index {
-          reaches(path.pieces, legs[done + 1].from, bends[done].peak)
-        }
-
         invariant at == 0 or reaches(path.pieces, legs[index + 1].from, bends[index].peak)
 
         path.append(curve, legs[index + 1].from)

@@ -98,18 +98,7 @@ pub proof fn part_keeps_to_rate(
 
   part = min(distance, length)
   prove 0.0 <= part / length <= 1.0
-  scale_fractions(limits, change, near, far, part / length)
   scale_rate(limits, change.abs(), length, part)
-  prove limits.rate * part <= limits.rate * distance
-}
-
-proof fn scale_fractions(limits: Limits, change: F64, near: F64, far: F64, gap: F64) {
-  require limits.are_in_range(), limits.cover(change)
-  require 0.0 <= near <= far <= 1.0, 0.0 <= gap <= 1.0, far - near <= gap + 5e-15
-
-  claim (change * far - change * near).abs() <= change.abs() * gap + 1e-14 * limits.peak by {
-    cases change < 0.0
-  }
 }
 
 proof fn scale_rate(limits: Limits, change: F64, length: F64, part: F64) {
@@ -117,8 +106,6 @@ proof fn scale_rate(limits: Limits, change: F64, length: F64, part: F64) {
   require 0.0 <= change <= limits.peak, change <= limits.rate * length
 
   claim change * (part / length) <= limits.rate * part + 1e-14 * limits.peak
-
-  prove change * (part / length) <= limits.rate * part + 5e-15 * change + 1e-40
 }
 
 // Whether a reading's curvature is within rounding of a start plus a change.
@@ -136,8 +123,6 @@ pub proof fn fit_part(limits: Limits, reading: Reading, start: F64, change: F64,
   require (reading.curvature - (start + change * fraction)).abs() <= 1e-14 * change.abs() + 1e-50
 
   claim limits.fit(reading, start, change * fraction)
-
-  prove 1e-14 * change.abs() + 1e-50 <= 2e-14 * limits.peak
 }
 
 // Two readings are linked if each is within rounding of a change that keeps to the rate.

@@ -26,9 +26,6 @@ proof fn along_tiny_curve(limits: Limits, curve: Clothoid, from: Reading, to: Re
   claim limits.link(from, to, 1e-13)
 
   prove (curve.end_curvature - curve.start.curvature).abs() <= 1e-27
-  prove (to.curvature - from.curvature).abs() <= 1e-26 by {
-    cases curve.start.curvature < curve.end_curvature
-  }
 }
 
 proof fn along_piece(limits: Limits, piece: Piece, from: F64, to: F64) {
@@ -83,8 +80,6 @@ proof fn past_steady_stretch(limits: Limits, from: Reading, start: Reading, end:
   claim leads_to(limits, from, end)
 
   rounding.delay(limits, from, start, end, 1e-13)
-  rounding.delay(limits, from, straightened(start), straightened(end), 4e-13)
-  rounding.delay(limits, from, start, end, 7e-13)
 }
 
 proof fn past_spiral(limits: Limits, from: Reading, start: Reading, end: Reading) {
@@ -94,14 +89,10 @@ proof fn past_spiral(limits: Limits, from: Reading, start: Reading, end: Reading
   claim leads_to(limits, from, end)
 
   if start.curvature == 0.0 {
-    rounding.loosen(limits, from, start, 1e-13, 4e-13)
-    rounding.delay(limits, from, straightened(start), start, 4e-13)
-    rounding.delay(limits, from, start, straightened(end), 4e-13)
     rounding.chain(limits, from, start, end, 4e-13, 7e-13)
   } else {
     if limits.link(from, start, 1e-13) { rounding.chain(limits, from, start, end, 1e-13, 4e-13) }
     rounding.delay(limits, from, straightened(start), end, 4e-13)
-    rounding.delay(limits, from, end, straightened(end), 4e-13)
     rounding.loosen(limits, from, end, 4e-13, 7e-13)
   }
 }
@@ -125,6 +116,8 @@ proof fn to_later_piece(limits: Limits, path: Path, first: Int, last: Int, from:
     along_piece(limits, piece, from, piece.end)
   } else {
     to_later_piece(limits, path, first, last - 1, from)
+
+    // The piece in between is a straight or an arc, or else a spiral.
     if start.curvature == end.curvature {
       past_steady_stretch(limits, before, start, end)
     } else {
@@ -153,8 +146,9 @@ proof fn between_pieces(limits: Limits, path: Path, first: Int, last: Int, from:
     rounding.loosen(limits, before, after, 1e-13, 1e-12)
   } else {
     to_later_piece(limits, path, first, last, from)
+
+    // What's left is the stretch from the start of the last piece.
     along_piece(limits, piece, piece.start, to)
-    rounding.loosen(limits, before, reading(piece, piece.start), 1e-13, 7e-13)
     rounding.chain(limits, before, reading(piece, piece.start), after, 7e-13, 1e-12)
   }
 }
@@ -168,6 +162,7 @@ proof fn pieces_are_in_order(path: Path, first: Int, last: Int) {
   if first < last - 1 { pieces_are_in_order(path, first, last - 1) }
 }
 
+// This carries the bound over to the poses that `Path.at` returns.
 pub proof fn along_path(limits: Limits, path: Path, from: F64, to: F64) {
   require limits.are_in_range(), path.length <= 1e12, from <= to
   require every piece in path.pieces { holds_for(limits, piece.curve) }
