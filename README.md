@@ -49,19 +49,30 @@ A point that the polyline runs straight through isn't a corner, and a bend may r
 `Clothoid` fails with `:bad_length` unless its length is positive and finite. It fails with `:out_of_range` if another number isn't finite or is near the largest float, or if its heading could pass 10^15 radians.
 
 ## What's proved
-These hold for every path that `smooth` returns, in floating-point arithmetic.
-- The pieces cover the length in order with no gaps, and `at` returns none only for a distance that's off the path.
+The proofs are of floating-point arithmetic. These hold for every path that `smooth` returns.
+- The pieces cover the length in order with no gaps. `at` returns none only for a distance that's off the path, and otherwise gives the pose at the right spot on the right piece.
 - Curvature is 0 at both ends, and each piece starts with exactly the curvature that the one before it ended with.
 - No pose has more curvature than 1 / the radius of the corner that its piece names, and a piece that names none is straight.
 - From one end of a piece to the other, curvature changes by no more than `max_rate` times the length.
-- Along a spiral's curve, curvature is within rounding of a steady change, for lengths from 10^-20 to 10^20 and curvatures up to 10^20.
-- Given the room that each bend takes, no path has bends that overlap. The list of shortfalls has every leg that's too short and no other, and asks for at least what each lacks.
+- Each corner that was found has a bend. The path reaches that bend's peak curvature, and any piece that names the corner is one of its spirals or its arc.
+
+These depend on how far rounding can move a number, so each is proved for a range.
+- **Steering never jumps.** Between any two distances, the curvature that `at` gives changes by no more than `max_rate` times their difference, plus a trillionth of the path's greatest curvature, or 10^-24 if that's more. That's for a length, a rate and curvatures up to 10^12.
+- **No bend is wider than it has to be.** To within a trillionth, the bend that's fitted to a corner steers toward the turn at the full rate, and makes all of it. It either reaches that corner's own radius, or has no arc. That's for turns of at least 10^-16 radians, radii from 10^-12 to 10^12 and rates from 10^-24 to 10^12.
+- Along a spiral that has no curvature at one end, curvature is within rounding of a steady change. That's for lengths from 10^-40 to 10^20 and curvatures up to 10^20.
+
+These hold for the refusals that `smooth` gives.
+- The legs run end to end from the first point to the last, and each is as long as its points are apart.
+- Given the corners and the room that each bend takes, `smooth` fails with `:too_close` exactly when a leg is too short. That lists every such leg once, in order, and no other. Each asks for what it lacks, plus at most a billionth of the length that it needs.
+- `:too_few_points`, `:wrong_radius_count`, `:bad_point`, `:repeated_point`, `:bad_radius` and `:bad_rate` are only given for an input that has that fault, at the index that they name.
 
 ## What's only tested
 - Positions and headings: that they match the published Fresnel integrals and a plain integration, that they agree with the curvature, and that they don't jump from the first point to the last. Pieces meet to within rounding, and not exactly.
-- That `at` reads the right spot on its piece. It's proved to pick the right piece.
-- Finding the corners and the room that each bend takes, that a bend reaches its radius unless the turn is slight, and that a polyline that fits is accepted.
-- That a refusal carries the whole list of shortfalls, and that adding the missing lengths is enough, while adding a thousandth less isn't. A missing length is for the angles as they are, so moving a point in a way that changes them needs another try.
-- That no input causes a panic or a pose that isn't finite.
+- Which points are corners and which are run straight through, the angle at each corner, and the room that each bend takes.
+- That a bend's two spirals and its arc are each in the path exactly once.
+- That a polyline that fits is accepted. The proofs would allow a wrong `:turns_back` or `:out_of_range`, or a wrong refusal from `Clothoid`.
+- That adding the missing lengths is enough, while adding a thousandth less than a leg lacks isn't. A missing length is for the angles as they are, so moving a point in a way that changes them needs another try.
+- Numbers outside the ranges above: that a track is the same when it's scaled by up to 2^400 either way.
+- That no input causes a panic or a pose that isn't finite, and that every call ends. Some indexes and ranges are still checked at run time.
 
 Fitting takes time in proportion to the corners, and `at` is a binary search and a short integration. A million corners took under a second to fit, and about 400 MB.
