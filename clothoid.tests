@@ -63,6 +63,17 @@ test "a bend runs past a point that doesn't turn, and keeps its own radius" {
   expect arc.corner == 2 and arc.curve.end_curvature == 0.01
 }
 
+test "a track with points along a straight fits in both directions" {
+  // The points near the origin carry the rounding of the far end that they're measured from.
+  far = vec2(700.1, 300.7)
+  var points: List<Point> = List.filled_by(101, index => far - far.scale(F64(index) / 100.0))
+  points.push(vec2(-300.0, 700.0))
+  if each(false, true) { points.reverse() }
+
+  track = smooth(points, List.filled(100, 100.0), 0.0002)
+  expect shapes(track) == [:straight, :spiral, :arc, :spiral, :straight]
+}
+
 test "every leg that's too short is reported at once, with the length that it lacks" {
   points = through([(0.0, 0.0), (100.0, 0.0), (100.0, 900.0), (300.0, 900.0), (300.0, 910.0)])
   asked = setback * 1.000_000_001  // This has the margin for rounding.
