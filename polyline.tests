@@ -40,6 +40,27 @@ test "a point is on a line up to 8 roundings from it, wherever the line is and w
   expect legs_of([start, middle, end]).size == legs
 }
 
+test "points within a rounding of a line are one leg, from either end" (
+  start: (i8, i8),
+  heading: i8,
+  offsets: List<i8>,
+) {
+  along = vec2(F64(heading).cos(), F64(heading).sin())
+  first = vec2(F64(start.0), F64(start.1))
+  last = first + along.scale(F64(offsets.size) + each(1.0, 1e3, 1e6))
+  rounding = F64.epsilon() * max(first.max_abs_component(), last.max_abs_component())
+
+  var points: List<Point> = [first]
+  for index, offset in offsets {
+    aside = vec2(-along.y, along.x).scale(rounding * F64(offset) / 128.0)
+    points.push(first + (along.scale(F64(index + 1)) + aside))
+  }
+
+  points.push(last)
+  expect legs_of(points).size == 1
+  expect legs_of(points.reversed()).size == 1
+}
+
 test "a straight that's made by adding up a thousand steps is one leg" (heading: i8) {
   var points: List<Point> = [vec2(-310.5, 77.7)]
   for index in 0..1000 {
