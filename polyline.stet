@@ -36,15 +36,41 @@ pub fn legs_of(points: [Point]) -> List<Leg> fails Problem {
     if points[index] == points[index - 1] { fail :repeated_point(index) }
   }
 
-  var legs = List<Leg>(), from = 0
-  for to in 1..points.size {
-    invariant 0 <= from < to and are_chained(legs, points) and point_after(legs, legs.size) == from
-    invariant to < points.size or from == points.size - 1
+  var legs = straights_of(points)
+  for index in 1..legs.size {
+    invariant are_chained(legs, points) and point_after(legs, legs.size) == points.size - 1
 
-    leg = leg_between(points, from, to)
-    if to + 1 < points.size and runs_straight_on(points, leg) { continue }
-    legs.push(if legs.last() is some(previous) { leg.after(previous) } else { leg })
-    from = to
+    legs[index] = legs[index].after(legs[index - 1])
+  }
+
+  legs
+}
+
+// Returns the legs without their turns.
+fn straights_of(points: [Point]) -> List<Leg> fails Problem {
+  proved require points.size >= 2
+
+  claim if succeeds {
+    are_chained(result, points) and point_after(result, result.size) == points.size - 1
+  }
+
+  var legs = List<Leg>()
+  for to in 1..points.size {
+    invariant are_chained(legs, points) and point_after(legs, legs.size) == to - 1
+
+    // A line has more rounding as it gets farther from the origin, so it can take in several
+    // points that looked like corners while it was short.
+    var leg = leg_between(points, to - 1, to)
+    while legs.last() is some(previous) and runs_straight_on(points, previous, leg) {
+      invariant are_chained(legs, points) and leg.is_measured_on(points)
+      invariant point_after(legs, legs.size) == leg.from < leg.to == to
+      decreases legs.size
+
+      leg = leg_between(points, previous.from, to)
+      _ = legs.pop()
+    }
+
+    legs.push(leg)
   }
 
   legs
@@ -72,8 +98,7 @@ fn leg_between(points: [Point], from: Int, to: Int) -> Leg fails Problem {
 }
 
 // Points along a slanted line are seldom exactly on it, so this allows for their rounding.
-fn runs_straight_on(points: [Point], leg: Leg) -> Bool fails Problem {
-  next = leg_between(points, leg.to, leg.to + 1)
+fn runs_straight_on(points: [Point], leg: Leg, next: Leg) -> Bool {
   offset = leg.direction.cross(next.direction).abs() * min(leg.length, next.length)
   leg.direction.dot(next.direction) > 0.0
     and offset <= rounding_near(points[leg.from], points[next.to])
