@@ -40,6 +40,14 @@ test "a hairpin is accepted if it has room, however nearly it turns back" {
   expect pose(track, track.length).heading.is_near(pi - (gap / 1000.0).atan(), 1e-15)
 }
 
+test "a polyline that goes back along a slanted line is told so, and not asked for more room" {
+  expect smooth(
+    through([(10.1, 20.2), (10.4, 21.1), (10.2, 20.5)]),
+    [10.0],
+    0.01,
+  ) fails :turns_back(1)
+}
+
 test "a slight turn drops the arc" {
   track = smooth(through([(0.0, 0.0), (200.0, 0.0), (400.0, 10.0)]), [100.0], 0.0002)
   expect shapes(track) == [:straight, :spiral, :spiral, :straight]
