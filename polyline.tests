@@ -86,6 +86,28 @@ test "a very slight turn is still a corner" {
   expect legs_through([(0.0, 0.0), (100.0, 0.0), (200.0, 1e-10)]).size == 2
 }
 
+test "a polyline turns back if it returns to within rounding of its line, and only then" (
+  start: (i16, i16),
+  heading: i8,
+  back: u8,
+) {
+  along = vec2(F64(heading).cos(), F64(heading).sin())
+  first = vec2(F64(start.0) * 100.1, F64(start.1) / 7.0)
+  tip = first + along.scale(300.0)
+  rounding = F64.epsilon() * max(first.max_abs_component(), tip.max_abs_component())
+
+  roundings = each(0.0, 5.0, 11.0)
+  aside = vec2(-along.y, along.x).scale(roundings * rounding * each(1.0, -1.0))
+  var points = [first, tip, tip + (aside - along.scale(F64(back) + 1.0))]
+  if each(false, true) { points.reverse() }
+
+  if roundings < 8.0 {
+    expect legs_of(points) fails :turns_back(1)
+  } else {
+    expect legs_of(points).size == 2
+  }
+}
+
 test "a polyline that can't be followed is refused, and the point is named" {
   expect legs_through([]) fails :too_few_points
   expect legs_through([(1.0, 1.0)]) fails :too_few_points
