@@ -41,11 +41,8 @@ test "a hairpin is accepted if it has room, however nearly it turns back" {
 }
 
 test "a polyline that goes back along a slanted line is told so, and not asked for more room" {
-  expect smooth(
-    through([(10.1, 20.2), (10.4, 21.1), (10.2, 20.5)]),
-    [10.0],
-    0.01,
-  ) fails :turns_back(1)
+  points = through([(10.1, 20.2), (10.4, 21.1), (10.2, 20.5)])
+  expect smooth(points, [10.0], 0.01) fails :turns_back(1)
 }
 
 test "a slight turn drops the arc" {

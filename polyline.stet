@@ -9,6 +9,8 @@ pub data Leg {
   to: Int,
   direction: Point,
   length: F64,
+  // How far rounding may have moved something that's worked out from its two points.
+  rounding: F64,
   // The angle from the previous leg, which is 0 for the first.
   turn: F64 = 0.0,
   // This counts whole turns, so it doesn't jump at pi.
@@ -61,7 +63,7 @@ fn straights_of(points: [Point]) -> List<Leg> fails Problem {
     // A line has more rounding as it gets farther from the origin, so it can take in several
     // points that looked like corners while it was short.
     var leg = leg_between(points, to - 1, to)
-    while legs.last() is some(previous) and runs_straight_on(points, previous, leg) {
+    while legs.last() is some(previous) and previous.runs_straight_into(leg) {
       invariant are_chained(legs, points) and leg.is_measured_on(points)
       invariant point_after(legs, legs.size) == leg.from < leg.to == to
       decreases legs.size
@@ -74,11 +76,6 @@ fn straights_of(points: [Point]) -> List<Leg> fails Problem {
   }
 
   legs
-}
-
-// Returns how far rounding may have moved something that's worked out from two points.
-fn rounding_near(a: Point, b: Point) -> F64 {
-  8.0 * F64.epsilon() * max(a.max_abs_component(), b.max_abs_component())
 }
 
 fn leg_between(points: [Point], from: Int, to: Int) -> Leg fails Problem {
@@ -94,20 +91,30 @@ fn leg_between(points: [Point], from: Int, to: Int) -> Leg fails Problem {
   direction = span.map(part => part / span.max_abs_component()).normalize()
     else panic("a leg's ends are different points")
 
-  Leg { from, to, direction, length, heading: span.y.atan2(span.x) }
+  size = max(points[from].max_abs_component(), points[to].max_abs_component())
+  rounding = 8.0 * F64.epsilon() * size
+  Leg { from, to, direction, length, rounding, heading: span.y.atan2(span.x) }
 }
 
-// Points along a slanted line are seldom exactly on it, so this allows for their rounding.
-fn runs_straight_on(points: [Point], leg: Leg, next: Leg) -> Bool {
-  offset = leg.direction.cross(next.direction).abs() * min(leg.length, next.length)
-  leg.direction.dot(next.direction) > 0.0
-    and offset <= rounding_near(points[leg.from], points[next.to])
+// Whether the next leg stays on this one's line, going either way. Points along a slanted line are
+// seldom exactly on it, so this allows for their rounding.
+fn Leg.is_in_line_with(self, next: Leg) -> Bool {
+  offset = @direction.cross(next.direction).abs() * min(@length, next.length)
+  offset <= max(@rounding, next.rounding)
+}
+
+fn Leg.runs_straight_into(self, next: Leg) -> Bool {
+  @is_in_line_with(next) and @direction.dot(next.direction) > 0.0
+}
+
+fn Leg.turns_back_into(self, next: Leg) -> Bool {
+  @is_in_line_with(next) and @direction.dot(next.direction) < 0.0
 }
 
 // Returns this leg with the turn that leads into it.
 fn Leg.after(self, previous: Leg) -> Leg fails Problem {
+  if previous.turns_back_into(self) { fail :turns_back(@from) }
   turn = previous.direction.cross(@direction).atan2(previous.direction.dot(@direction))
-  if turn.abs() >= pi { fail :turns_back(@from) }
 
   // Only whole turns are carried over. Adding up the angles would let the heading drift.
   whole_turns = ((previous.heading + turn - @heading) / tau).round()
