@@ -110,6 +110,17 @@ test "a shortfall spans the points that its leg runs straight through" {
     and second.missing.is_near(2.0 * asked - 200.0, 1e-12)
 }
 
+test "a small bend at map coordinates fits once its missing length is added" {
+  var points = through([(5e5, 4e6), (500_001.0, 4e6), (500_001.0, 4_000_000.01)])
+  _ = smooth(points, [0.1], 500.0) catch :too_close(shortfalls) {
+    points[2].y += shortfalls[0].missing
+    expect smooth(points, [0.1], 500.0) succeeds
+    return
+  }
+
+  expect false
+}
+
 test "thousands of short legs are all reported, in order" {
   stairs = List.filled_by(5001, index => vec2(F64((index + 1) / 2), F64(index / 2)))
   expect smooth(stairs, List.filled(4999, 100.0), 0.0002) fails :too_close(shortfalls)
