@@ -47,6 +47,14 @@ pub fn smooth(points: [Point], radii: [F64], max_rate: F64) -> Path fails Proble
       and lists_short_legs(shortfalls, found, setbacks)
   }
 
+  // No missing length is so small that adding it to a point would be lost to rounding.
+  claim if fails :too_close(shortfalls) {
+    every shortfall in shortfalls {
+      can_move(shortfall.missing, points, shortfall.from)
+        and can_move(shortfall.missing, points, shortfall.to)
+    }
+  }
+
   // A leg that's too short always gets that refusal.
   claim if legs_of(points) returns found
       and are_valid_limits(points, radii, max_rate)
@@ -107,6 +115,13 @@ pub spec fn curvature_limit(piece: Piece, radii: [F64]) -> F64 {
 
 pub spec fn keeps_to_radius(piece: Piece, radii: [F64]) -> Bool {
   piece.curve.stays_within(curvature_limit(piece, radii))
+}
+
+// Whether a length is at least 8 roundings of each of a point's coordinates.
+pub spec fn can_move(length: F64, points: [Point], index: Int) -> Bool {
+  points.get(index) is some(point)
+    and length >= 8.0 * F64.epsilon() * point.x.abs()
+    and length >= 8.0 * F64.epsilon() * point.y.abs()
 }
 
 pub spec fn are_valid_limits(points: [Point], radii: [F64], max_rate: F64) -> Bool {

@@ -55,6 +55,32 @@ test "adding the missing lengths is enough for slight turns, which rounding affe
   expect lengthened(moves, 0, 1.0).shortfalls() == []
 }
 
+test "adding the missing lengths is enough for a bend of any size, anywhere" (
+  place: (i8, i8),
+  heading: i8,
+  turn: u8,
+) {
+  size = each(1e-4, 0.01, 1.0, 100.0)
+  corner = vec2(F64(place.0), F64(place.1)).scale(each(1.0, 1e5))
+
+  // Outside this range, the rounding of a moved point can change the turn too much (NOTES.md).
+  angle = (20.0 + 140.0 * F64(turn) / 255.0).to_radians()
+  points: List<Point> = [
+    corner - toward(F64(heading)).scale(size / 10.0),
+    corner,
+    corner + toward(F64(heading) + angle).scale(size / 10.0),
+  ]
+
+  var plan = Plan { points, radii: [size], max_rate: 2.0 / size / size }
+  expect plan.shortfalls().size == 2
+  for shortfall in plan.shortfalls() {
+    edit end = plan.points[if shortfall.from == 0 { 0 } else { 2 }]
+    end += (end - corner).scale(shortfall.missing / (end - corner).length())
+  }
+
+  expect plan.smooth() succeeds
+}
+
 // Adds a thousandth less than each leg lacks. What's reported also has a margin, of a billionth of
 // the length that the leg needs, so that comes off first.
 fn expect_less_is_refused(moves: [Move], rate: u8) {
