@@ -63,7 +63,7 @@ These depend on how far rounding can move a number, so each is proved for a rang
 
 These hold for the refusals that `smooth` gives.
 - The legs run end to end from the first point to the last, and each is as long as its points are apart.
-- Given the corners and the room that each bend takes, `smooth` fails with `:too_close` exactly when a leg is too short. That lists every such leg once, in order, and no other. Each asks for what it lacks, plus at most a billionth of the length that it needs.
+- Given the corners and the room that each bend takes, `smooth` fails with `:too_close` exactly when a leg is too short. That lists every such leg once, in order, and no other. Each asks for what it lacks, plus at most a billionth of the length that it needs, or 8 roundings of its points' coordinates if that's more. It never asks for less than those roundings, so adding it to a point always moves it.
 - `:too_few_points`, `:wrong_radius_count`, `:bad_point`, `:repeated_point`, `:bad_radius` and `:bad_rate` are only given for an input that has that fault, at the index that they name.
 
 ## What's only tested
@@ -71,7 +71,7 @@ These hold for the refusals that `smooth` gives.
 - Which points are corners and which are run straight through, the angle at each corner, and the room that each bend takes.
 - That a bend's two spirals and its arc are each in the path exactly once.
 - That a polyline that fits is accepted. The proofs would allow a wrong `:turns_back` or `:out_of_range`, or a wrong refusal from `Clothoid`.
-- That adding the missing lengths is enough, while adding a thousandth less than a leg lacks isn't. A missing length is for the angles as they are, so moving a point in a way that changes them needs another try.
+- That adding the missing lengths is enough, while adding a thousandth less than a leg lacks isn't. A missing length is for the angles as they are, so moving a point in a way that changes them needs another try. For a slight turn or a hairpin, the rounding of a moved point can do that, mostly far from the origin.
 - Numbers outside the ranges above: that a track is the same when it's scaled by up to 2^400 either way.
 - That no input causes a panic or a pose that isn't finite, and that every call ends. Some indexes and ranges are still checked at run time.
 

@@ -7,7 +7,7 @@ import ./bend { Bend, is_in_range }
 import ./curve { is_positive }
 import ./layout { follows_plan, has_short_leg, lay_out, lists_short_legs, setbacks_of }
 import ./path
-import ./polyline { Leg, legs_of }
+import ./polyline { Leg, legs_of, rounding_between }
 import ./problem
 
 pub type Point = curve.Point
@@ -50,8 +50,7 @@ pub fn smooth(points: [Point], radii: [F64], max_rate: F64) -> Path fails Proble
   // No missing length is so small that adding it to a point would be lost to rounding.
   claim if fails :too_close(shortfalls) {
     every shortfall in shortfalls {
-      can_move(shortfall.missing, points, shortfall.from)
-        and can_move(shortfall.missing, points, shortfall.to)
+      shortfall.missing >= rounding_between(points, shortfall.from, shortfall.to)
     }
   }
 
@@ -115,13 +114,6 @@ pub spec fn curvature_limit(piece: Piece, radii: [F64]) -> F64 {
 
 pub spec fn keeps_to_radius(piece: Piece, radii: [F64]) -> Bool {
   piece.curve.stays_within(curvature_limit(piece, radii))
-}
-
-// Whether a length is at least 8 roundings of each of a point's coordinates.
-pub spec fn can_move(length: F64, points: [Point], index: Int) -> Bool {
-  points.get(index) is some(point)
-    and length >= 8.0 * F64.epsilon() * point.x.abs()
-    and length >= 8.0 * F64.epsilon() * point.y.abs()
 }
 
 pub spec fn are_valid_limits(points: [Point], radii: [F64], max_rate: F64) -> Bool {

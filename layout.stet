@@ -64,7 +64,8 @@ fn shortfalls_of(legs: [Leg], setbacks: [F64]) -> List<Shortfall> {
     prove range_list(0, index + 1) == range_list(0, index) + [index]
     prove (needed > leg.length) == (overlap(legs, setbacks, index) > 0.0)
     if needed > leg.length {
-      missing = needed - leg.length + needed * margin
+      // Far from the origin, a small bend's margin is less than the rounding of its points.
+      missing = needed - leg.length + max(needed * margin, leg.rounding)
       shortfalls.push(Shortfall { from: leg.from, to: leg.to, missing })
       prove reports(shortfalls[shortfalls.size - 1], legs, setbacks, index)
     }
@@ -123,15 +124,17 @@ spec fn overlap(legs: [Leg], setbacks: [F64], index: Int) -> F64 {
   }
 }
 
-// Whether a shortfall names a leg that's too short, and asks for what it lacks, and for at most a
-// billionth of the length that it needs on top of that.
+// Whether a shortfall names a leg that's too short, and asks for what it lacks. It may add a
+// billionth of the length that the leg needs, or the leg's rounding if that's more.
 spec fn reports(shortfall: Shortfall, legs: [Leg], setbacks: [F64], index: Int) -> Bool {
   0 <= index < legs.size < setbacks.size
     and shortfall.from == legs[index].from
     and shortfall.to == legs[index].to
     and shortfall.missing >= overlap(legs, setbacks, index) > 0.0
+    and shortfall.missing >= legs[index].rounding
     and shortfall.missing
-      <= overlap(legs, setbacks, index) + (setbacks[index] + setbacks[index + 1]) * 1e-9
+      <= overlap(legs, setbacks, index)
+        + max((setbacks[index] + setbacks[index + 1]) * 1e-9, legs[index].rounding)
 }
 
 pub spec fn has_short_leg(legs: [Leg], setbacks: [F64]) -> Bool {

@@ -15,7 +15,7 @@ pub data Leg {
   turn: F64 = 0.0,
   // This counts whole turns, so it doesn't jump at pi.
   heading: F64,
-} where length > 0.0, turn.abs() < pi
+} where length > 0.0, rounding >= 0.0, turn.abs() < pi
 
 // Returns the legs in order. A point that the polyline runs straight through isn't a corner, so it
 // doesn't end a leg, or take room from a bend.
@@ -123,11 +123,21 @@ fn Leg.after(self, previous: Leg) -> Leg fails Problem {
 
 // The claims are written in these terms.
 
-// Whether a leg's length is the distance between its two points.
+// Whether a leg's length is the distance between its two points, and its rounding is theirs.
 spec fn Leg.is_measured_on(self, points: [Point]) -> Bool {
   points.get(@from) is some(from)
     and points.get(@to) is some(to)
     and @length == (to.x - from.x).hypot(to.y - from.y)
+    and @rounding == rounding_between(points, @from, @to)
+}
+
+// Returns 8 roundings of the largest coordinate of two points.
+pub spec fn rounding_between(points: [Point], from: Int, to: Int) -> F64 {
+  if points.get(from) is some(a) and points.get(to) is some(b) {
+    8.0 * F64.epsilon() * max(a.max_abs_component(), b.max_abs_component())
+  } else {
+    F64.infinity()
+  }
 }
 
 spec fn point_after(legs: [Leg], count: Int) -> Int {
