@@ -85,6 +85,11 @@ pub fn Bend.curves(self, position: Point, heading: F64) -> List<Clothoid> fails 
 
   claim if succeeds { result[0].end_curvature == @peak }
 
+  // Leaving out even a very short arc would put a kink where the bend ends.
+  claim if succeeds {
+    result.size == if @arc_length > 0.0 { 3 } else { 2 }
+  }
+
   entry = @entry(position, heading)
   if @arc_length > 0.0 {
     arc = arc_from(entry.end(), @arc_length)

@@ -25,13 +25,22 @@ test "the arc appears just past the turn that the two spirals make" {
   expect Bend.fit(0.2501, 2.0, 1.0).arc_length.is_near(0.0002, 1e-15)
 }
 
-test "a bend leaves one leg and joins the other" {
-  turn = each(1e-12, 1e-3, 0.5, 1.0, 2.0, 3.0, 3.14) * each(1.0, -1.0)
-  bend = Bend.fit(turn, each(1e-6, 1.0, 300.0, 1e9), each(1e-9, 1e-3, 1.0, 1e12))
+fn expect_joins_its_legs(turn: F64, radius: F64, max_rate: F64) {
+  bend = Bend.fit(turn, radius, max_rate)
   setback = bend.setback()
   end = (bend.curves(vec2(-setback, 0.0), 0.0).last() else panic("a bend has curves")).end()
   expect (end.position - direction(turn).scale(setback)).length() <= 1e-14 * setback
   expect end.heading.is_near(turn, 1e-14 * turn.abs()) and end.curvature == 0.0
+}
+
+test "a bend leaves one leg and joins the other" {
+  turn = each(1e-12, 1e-3, 0.5, 1.0, 2.0, 3.0, 3.14) * each(1.0, -1.0)
+  expect_joins_its_legs(turn, each(1e-6, 1.0, 300.0, 1e9), each(1e-9, 1e-3, 1.0, 1e12))
+}
+
+test "a bend joins its legs when it only just has an arc, or only just has none" {
+  turn = 0.25 + each(1.0, -1.0) * 0.1.powi(each(2..=17))
+  expect_joins_its_legs(turn, 2.0, 1.0)
 }
 
 test "a spiral that's too short for a float still has a length" {
