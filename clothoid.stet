@@ -73,6 +73,13 @@ pub fn smooth(points: [Point], radii: [F64], max_rate: F64) -> Path fails Proble
 
   claim if fails :bad_rate { not is_positive(max_rate) }
 
+  // No fault gets through, and a bad point doesn't pass for a distance that's too large.
+  claim if succeeds { are_valid_limits(points, radii, max_rate) }
+  claim if succeeds or fails :out_of_range {
+    points.all(point => point.is_finite())
+      and every at in 1..points.size { points[at] != points[at - 1] }
+  }
+
   legs = legs_of(points)
   if radii.size != points.size - 2 { fail :wrong_radius_count }
   if radii.find_where(radius => not is_positive(radius)) is some(at) { fail :bad_radius(at + 1) }

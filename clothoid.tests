@@ -147,6 +147,11 @@ test "limits that make no sense are refused" {
   expect smooth(points, [1.0, 1.7e308], 1.0) fails :out_of_range
 }
 
+test "two bends whose room adds up to more than a float holds don't get an infinite shortfall" {
+  zigzag = through([(0.0, 0.0), (100.0, 1.0), (0.0, 2.0), (100.0, 3.0)])
+  expect smooth(zigzag, [1e306, 1e306], 1.0) fails :out_of_range
+}
+
 test "a refusal reads as a sentence" {
   refusal = Problem.too_close([
     Shortfall { from: 1, to: 2, missing: 2.5 },

@@ -108,6 +108,11 @@ test "a polyline turns back if it returns to within rounding of its line, and on
   }
 }
 
+test "a reversal is named by its own point, whatever points its legs run through" {
+  there_and_back = [0.0, 1.0, 2.0, 3.0, 2.5, 1.5, 0.5]
+  expect legs_through(there_and_back.map(x => (x, 7.0))) fails :turns_back(3)
+}
+
 test "a polyline that can't be followed is refused, and the point is named" {
   expect legs_through([]) fails :too_few_points
   expect legs_through([(1.0, 1.0)]) fails :too_few_points
