@@ -39,6 +39,17 @@ pub fn Clothoid.new(start: Pose, end_curvature: F64, length: F64) -> Clothoid fa
       and result.length == length
   }
 
+  // A curve of any ordinary size is accepted.
+  claim (fails :bad_length) == (not is_positive(length))
+  claim if 0.0 < length <= 1e9
+      and start.position.x.abs() <= 1e14
+      and start.position.y.abs() <= 1e14
+      and start.heading.abs() <= 1e14
+      and start.curvature.abs() <= 1e5
+      and end_curvature.abs() <= 1e5 {
+    succeeds
+  }
+
   if not is_positive(length) { fail :bad_length }
   if not (end_curvature - start.curvature).is_finite() { fail :out_of_range }
 
