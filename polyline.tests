@@ -108,6 +108,13 @@ test "a polyline turns back if it returns to within rounding of its line, and on
   }
 }
 
+test "a corner isn't a reversal just because a leg is only a few roundings long" {
+  (back, aside) = (F64(each(1..=4)), F64(each(1..=4)))
+  tip = (1.5 - back * F64.epsilon(), 1.5 + aside * F64.epsilon())
+  expect legs_through([(0.0, 1.5), (1.5, 1.5), tip]).size == 2
+  expect legs_through([tip, (1.5, 1.5), (0.0, 1.5)]).size == 2
+}
+
 test "a reversal is named by its own point, whatever points its legs run through" {
   there_and_back = [0.0, 1.0, 2.0, 3.0, 2.5, 1.5, 0.5]
   expect legs_through(there_and_back.map(x => (x, 7.0))) fails :turns_back(3)
