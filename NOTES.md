@@ -17,5 +17,5 @@
 - A missing length is overstated by a billionth of the length that the leg needs, or by 8 roundings of its points' largest coordinate if that's more, to allow for the rounding of the moved points. Rounding can change a turn of under 20° or over 160° by more than that covers, and the leg is then refused again by a tiny length. Whether a leg fits is decided with no margin.
 - Bends may touch, with no straight between them, and a bend may start on the first point or end on the last.
 - A point counts as being on a straight line if it's off it by no more than a few roundings of the coordinates there. That's 8 near an end of the line and 4 at its middle, where a rounding is 2^-52 of the largest coordinate of the line's ends. Its radius isn't used, but still has to be valid.
-- A polyline turns back if it returns to within 8 such roundings of the leg that it came along. Any wider hairpin is a corner.
+- A polyline turns back if it turns by over 179° and returns to within 8 such roundings of the leg that it came along. Any wider hairpin is a corner.
 - A piece's end is rounded up to the next float, so it can span a rounding more than its curve's length.

@@ -3,6 +3,9 @@ import math { pi, tau }
 import ./curve { Point }
 import ./problem { Problem }
 
+// A turn has to be sharper than this to be described as going straight back.
+const min_reversal = 179.0.to_radians()
+
 // A straight line between two points, each of which is a corner or an end of the polyline.
 pub data Leg {
   from: Int,
@@ -107,8 +110,9 @@ fn Leg.runs_straight_into(self, next: Leg) -> Bool {
   @is_in_line_with(next) and @direction.dot(next.direction) > 0.0
 }
 
+// A leg that's only a few roundings long is in line with anything, so the angle counts too.
 fn Leg.turns_back_into(self, next: Leg) -> Bool {
-  @is_in_line_with(next) and @direction.dot(next.direction) < 0.0
+  @is_in_line_with(next) and @direction.dot(next.direction) < min_reversal.cos()
 }
 
 // Returns this leg with the turn that leads into it.
