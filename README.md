@@ -33,7 +33,7 @@ demo/main.stet is a longer example, which also handles corners that are too clos
 
 Use any one unit of length. A heading is in radians from the x axis toward the y axis, and keeps counting past a full circle. Curvature is 1 / radius, and is positive where the heading grows. To have a spiral of length L lead into a radius R, give a `max_rate` of 1 / (R × L).
 
-A point that the polyline runs straight through isn't a corner, and a bend may run past it. For a closed loop, start and end at the same point in the middle of a straight.
+A point that the polyline runs straight through isn't a corner, and a bend may run past it. That allows for rounding, so a very slight turn among closely spaced points can count as straight (NOTES.md). For a closed loop, start and end at the same point in the middle of a straight.
 
 ## Refusals
 `smooth` fails with a `Problem`, and never shrinks a radius to make a bend fit. Indexes are into `points`.
@@ -46,7 +46,7 @@ A point that the polyline runs straight through isn't a corner, and a bend may r
 | `:repeated_point(i)`, `:turns_back(i)` | A point is the same as the one before it, or the polyline reverses there. |
 | `:out_of_range` | A distance is near the largest float, or past it. |
 
-`Clothoid` fails with `:bad_length` unless its length is positive and finite. It fails with `:out_of_range` if another number isn't finite or is near the largest float, or if its heading could pass 10^15 radians.
+`Clothoid` fails with `:bad_length` unless its length is positive and finite. It fails with `:out_of_range` if another number isn't finite or is near the largest float, or if its heading could pass 10^15 radians. That's judged generously, as the starting heading plus the length times the sum of the two curvatures, ignoring signs.
 
 ## What's proved
 The proofs are of floating-point arithmetic. These hold for every path that `smooth` returns.
@@ -54,6 +54,7 @@ The proofs are of floating-point arithmetic. These hold for every path that `smo
 - Curvature is 0 at both ends, and each piece starts with exactly the curvature that the one before it ended with.
 - No pose has more curvature than 1 / the radius of the corner that its piece names, and a piece that names none is straight.
 - From one end of a piece to the other, curvature changes by no more than `max_rate` times the length.
+- Every point was finite and different from the one before it, and the radii and the rate were valid.
 - Each corner that was found has a bend. The path reaches that bend's peak curvature, and any piece that names the corner is one of its spirals or its arc.
 
 These depend on how far rounding can move a number, so each is proved for a range.
@@ -66,11 +67,13 @@ These hold for the refusals that `smooth` gives.
 - Given the corners and the room that each bend takes, `smooth` fails with `:too_close` exactly when a leg is too short. That lists every such leg once, in order, and no other. Each asks for what it lacks, plus at most a billionth of the length that it needs, or 8 roundings of its points' coordinates if that's more. It never asks for less than those roundings, so adding it to a point always moves it.
 - `:too_few_points`, `:wrong_radius_count`, `:bad_point`, `:repeated_point`, `:bad_radius` and `:bad_rate` are only given for an input that has that fault, at the index that they name.
 
+`Clothoid` fails with `:bad_length` exactly when the length isn't positive and finite. It accepts any other length up to 10^9, with coordinates and a heading up to 10^14 and curvatures up to 10^5.
+
 ## What's only tested
 - Positions and headings: that they match the published Fresnel integrals and a plain integration, that they agree with the curvature, and that they don't jump from the first point to the last. Pieces meet to within rounding, and not exactly.
-- Which points are corners and which are run straight through, the angle at each corner, and the room that each bend takes.
+- Which points are corners, which are run straight through and which turn back, the angle at each corner, and the room that each bend takes.
 - That a bend's two spirals and its arc are each in the path exactly once.
-- That a polyline that fits is accepted. The proofs would allow a wrong `:turns_back` or `:out_of_range`, or a wrong refusal from `Clothoid`.
+- That a polyline that fits is accepted. The proofs would allow a wrong `:turns_back` or `:out_of_range`, or a wrong refusal of a larger `Clothoid`.
 - That adding the missing lengths is enough, while adding a thousandth less than a leg lacks isn't. A missing length is for the angles as they are, so moving a point in a way that changes them needs another try. For a slight turn or a hairpin, the rounding of a moved point can do that, mostly far from the origin.
 - Numbers outside the ranges above: that a track is the same when it's scaled by up to 2^400 either way.
 - That no input causes a panic or a pose that isn't finite, and that every call ends. Some indexes and ranges are still checked at run time.
