@@ -104,6 +104,7 @@ fn join(points: [Point], legs: [Leg], bends: [Bend], setbacks: [F64]) -> Path {
       position = points[leg.to] - leg.direction.scale(setbacks[index + 1])
       curves = bends[index].curves(position, leg.heading)
       for at, curve in curves {
+        // This is why each curve can be appended without a jump.
         invariant path.final_curvature() == if at == 0 { 0.0 } else { curves[at - 1].end_curvature }
         invariant at == 0 or reaches(path.pieces, legs[index + 1].from, bends[index].peak)
 
