@@ -45,6 +45,41 @@ test "a polyline that goes back along a slanted line is told so, and not asked f
   expect smooth(points, [10.0], 0.01) fails :turns_back(1)
 }
 
+test "a corner that's given twice is refused, whichever way rounding has moved it" {
+  (first, second) = each((300.29999999999995, 300.3), (300.3, 300.29999999999995))
+  points = through([(0.0, 0.0), (first, 0.0), (second, 0.0), (300.3, 300.0)])
+  expect smooth(points, [100.0, 10.0], 0.01) fails :repeated_point(2)
+}
+
+test "a near repeat isn't asked for more room, even if its two radii agree" {
+  points = through([(0.0, 0.0), (300.0, 0.0), (299.9999999999999, -1e-13), (300.0, 300.0)])
+  expect smooth(points, [100.0, 100.0], 0.01) fails :repeated_point(2)
+}
+
+test "the limit for a repeat comes from the whole polyline" {
+  points = through([(-300.0, 0.0), (0.0, 0.0), (1e-13, 0.0), (0.0, -300.0)])
+  expect smooth(points, [100.0, 10.0], 0.01) fails :repeated_point(2)
+
+  alone = smooth(points[1..3], [], 0.01)
+  expect shapes(alone) == [:straight] and alone.length == 1e-13
+}
+
+test "at map coordinates, a point is repeated at 3 micrometers, but not at 5" {
+  var points = through([(499_700.0, 4e6), (499_999.999_997, 4e6), (5e5, 4e6), (5e5, 4_000_300.0)])
+  expect smooth(points, [100.0, 10.0], 0.01) fails :repeated_point(2)
+
+  points[1].x = 499_999.999_995
+  track = smooth(points, [100.0, 10.0], 0.01)
+  expect track.length.to_fixed(6) == "594.964788"
+  expect track.pieces.map(piece => piece.corner) == [none, 2, 2, 2, none]
+  expect track.pieces[2].curve.end_curvature == 0.1
+}
+
+test "a near repeat is named before a later one that's exact" {
+  points = through([(0.0, 0.0), (1e-13, 0.0), (300.0, 0.0), (300.0, 0.0)])
+  expect smooth(points, [100.0, 10.0], 0.01) fails :repeated_point(1)
+}
+
 test "a slight turn drops the arc" {
   track = smooth(through([(0.0, 0.0), (200.0, 0.0), (400.0, 10.0)]), [100.0], 0.0002)
   expect shapes(track) == [:straight, :spiral, :spiral, :straight]
