@@ -65,7 +65,10 @@ pub fn smooth(points: [Point], radii: [F64], max_rate: F64) -> Path fails Proble
   // Nothing is blamed that isn't at fault.
   claim if fails :too_few_points { points.size < 2 }
   claim if fails :bad_point(at) { points.get(at) is some(point) and not point.is_finite() }
-  claim if fails :repeated_point(at) { 0 < at < points.size and points[at] == points[at - 1] }
+  claim if fails :repeated_point(at) {
+    is_repeated(points, at) and every earlier in 1..at { not is_repeated(points, earlier) }
+  }
+
   claim if fails :wrong_radius_count { radii.size != points.size - 2 }
   claim if fails :bad_radius(at) {
     radii.get(at - 1) is some(radius) and not is_positive(radius)
@@ -78,6 +81,13 @@ pub fn smooth(points: [Point], radii: [F64], max_rate: F64) -> Path fails Proble
   claim if succeeds or fails :out_of_range {
     points.all(point => point.is_finite())
       and every at in 1..points.size { points[at] != points[at - 1] }
+  }
+
+  // A point that's given twice is always refused as that, unless some point isn't finite.
+  spec are_finite = points.all(point => point.is_finite())
+  claim if points.size >= 2 and not are_finite { fails :bad_point(_) }
+  claim if are_finite and (any at in 1..points.size { is_repeated(points, at) }) {
+    fails :repeated_point(_)
   }
 
   legs = legs_of(points)
@@ -127,4 +137,14 @@ pub spec fn are_valid_limits(points: [Point], radii: [F64], max_rate: F64) -> Bo
   radii.size == points.size - 2
     and is_positive(max_rate)
     and radii.all(radius => is_positive(radius))
+}
+
+// Whether a point's distance from the one before it is at most a trillionth of some coordinate of
+// the polyline, and so of its largest.
+pub spec fn is_repeated(points: [Point], at: Int) -> Bool {
+  if not (0 < at < points.size) { return false }
+  distance = (points[at].x - points[at - 1].x).hypot(points[at].y - points[at - 1].y)
+  any point in points {
+    distance <= point.x.abs() / 1e12 or distance <= point.y.abs() / 1e12
+  }
 }

@@ -80,6 +80,25 @@ test "a near repeat is named before a later one that's exact" {
   expect smooth(points, [100.0, 10.0], 0.01) fails :repeated_point(1)
 }
 
+test "a point that's exactly at the limit is repeated, and one that's a float past it isn't" {
+  (largest, limit) = each((11.0, 1.1e-11), (31.0, 3.1e-11), (4e6, 4e-6), (1e12, 1.0), (5e-324, 0.0))
+  var points = through([(-largest, 0.0), (0.0, 0.0), (limit, 0.0)])
+  expect smooth(points, [100.0], 0.01) fails :repeated_point(2)
+
+  points[2].x = limit.nextafter(largest)
+  expect shapes(smooth(points, [100.0], 0.01)) == [:straight]
+}
+
+test "a repeat is reported after a point that isn't finite, and before any other fault" {
+  // This turns back, or else has a leg that's too long for a float. Its radii and rate are bad too.
+  far = each(300.0, 1e308)
+  var points = through([(-far, 0.0), (far, 0.0), (0.0, 0.0), (1e-13, 0.0)])
+  expect smooth(points, [0.0], 0.0) fails :repeated_point(3)
+
+  points.push(vec2(0.0, each(F64.infinity(), F64.nan())))
+  expect smooth(points, [0.0], 0.0) fails :bad_point(4)
+}
+
 test "a slight turn drops the arc" {
   track = smooth(through([(0.0, 0.0), (200.0, 0.0), (400.0, 10.0)]), [100.0], 0.0002)
   expect shapes(track) == [:straight, :spiral, :spiral, :straight]

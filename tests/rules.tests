@@ -179,6 +179,36 @@ test "points along a leg don't change what it lacks" (
   })
 }
 
+fn Plan.largest_coordinate(self) -> F64 {
+  @points.flat_map(point => [point.x.abs(), point.y.abs()]).max() else panic("there are points")
+}
+
+test "a second copy of any point is refused within the limit, and only then" (
+  moves: List<Move>,
+  stops: List<u8>,
+  place: (i8, i8),
+  pick: u8,
+  heading: i8,
+) {
+  var plan = lengthened(moves.first_items(6), 9, 1.5).with_stops(stops).0
+  offset = vec2(F64(place.0), F64(place.1)).scale(each(1.0, 1e5))
+  unit = 2.0.powi(each(-900, 0, 900))
+  for edit point in plan.points { point = (point + offset).scale(unit) }
+
+  // This can be a corner, a point on a straight or either end.
+  at = Int(pick) % plan.points.size
+  fraction = each(0.0, 0.001, 0.999, 1.001)
+  distance = fraction * 1e-12 * plan.largest_coordinate()
+  plan.points.insert(at + 1, plan.points[at] + toward(F64(heading)).scale(distance))
+  plan.radii.insert(min(at, plan.radii.size), 10.0)
+
+  if fraction < 1.0 {
+    expect plan.smooth() fails :repeated_point(named) and named == at + 1
+  } else {
+    _ = plan.smooth() catch refusal { expect refusal is not :repeated_point(_) }
+  }
+}
+
 // Returns distances in order, which close in on each end of each piece until they're a float away.
 fn distances_near_joins(track: Path) -> List<F64> {
   var distances = List<F64>()
@@ -259,8 +289,7 @@ test "a track that fits is the same in any unit of length" (moves: List<Move>, r
 // A path that's accepted has to arrive, whatever the scale of its numbers.
 fn expect_refused_or_whole(plan: Plan) {
   track = plan.smooth() catch _ { return }
-  size = plan.points.map(point => point.max_abs_component()).max() else panic("there are points")
-  tolerance = 1e-13 * size + 1e-300
+  tolerance = 1e-13 * plan.largest_coordinate() + 1e-300
   var reached = plan.points[0]
   for piece in track.pieces {
     expect (pose(track, piece.start).position - reached).max_abs_component() <= tolerance
