@@ -43,8 +43,11 @@ A point that the polyline runs straight through isn't a corner, and a bend may r
 | `:too_close(shortfalls)` | Some bends overlap, or run past an end. There's a `Shortfall` for each such leg, with the points that it runs `from` and `to`, and the length that's `missing`. |
 | `:too_few_points`, `:wrong_radius_count` | It takes at least two points, and two fewer radii than points. |
 | `:bad_point(i)`, `:bad_radius(i)`, `:bad_rate` | Points must be finite, and the radii and the rate must be positive and finite. |
-| `:repeated_point(i)`, `:turns_back(i)` | A point is the same as the one before it, or the polyline reverses there. |
+| `:repeated_point(i)` | A point is the same as the one before it, or very nearly. If there are several, this is the first. |
+| `:turns_back(i)` | The polyline reverses there. |
 | `:out_of_range` | A distance is near the largest float, or past it. |
+
+A point is repeated if its distance from the one before it is at most a trillionth of the polyline's largest coordinate, ignoring signs. At map coordinates of 4,000,000 m, that's 4 micrometers. It goes for a corner, a point on a straight and either end, whether or not the two radii agree. So where you join two stretches of track, give the point that they share only once.
 
 `Clothoid` fails with `:bad_length` unless its length is positive and finite. It fails with `:out_of_range` if another number isn't finite or is near the largest float, or if its heading could pass 10^15 radians. That's judged generously, as the starting heading plus the length times the sum of the two curvatures, ignoring signs.
 
@@ -54,7 +57,7 @@ The proofs are of floating-point arithmetic. These hold for every path that `smo
 - Curvature is 0 at both ends, and each piece starts with exactly the curvature that the one before it ended with.
 - No pose has more curvature than 1 / the radius of the corner that its piece names, and a piece that names none is straight.
 - From one end of a piece to the other, curvature changes by no more than `max_rate` times the length.
-- Every point was finite and different from the one before it, and the radii and the rate were valid.
+- Every point was finite, none was repeated to within the limit above, and the radii and the rate were valid.
 - Each corner that was found has a bend. The path reaches that bend's peak curvature, and any piece that names the corner is one of its spirals or its arc.
 
 These depend on how far rounding can move a number, so each is proved for a range.
@@ -66,6 +69,7 @@ These hold for the refusals that `smooth` gives.
 - The legs run end to end from the first point to the last, and each is as long as its points are apart.
 - Given the corners and the room that each bend takes, `smooth` fails with `:too_close` exactly when a leg is too short. That lists every such leg once, in order, and no other. Each asks for what it lacks, plus at most a billionth of the length that it needs, or 8 roundings of its points' coordinates if that's more. It never asks for less than those roundings, so adding it to a point always moves it.
 - `:too_few_points`, `:wrong_radius_count`, `:bad_point`, `:repeated_point`, `:bad_radius` and `:bad_rate` are only given for an input that has that fault, at the index that they name.
+- A polyline with a repeated point always gets `:repeated_point`, for the first such point, unless a point isn't finite. Then it gets `:bad_point`. The distance is as `hypot` gives it, and the limit is rounded to the nearest float.
 
 `Clothoid` fails with `:bad_length` exactly when the length isn't positive and finite. It accepts any other length up to 10^9, with coordinates and a heading up to 10^14 and curvatures up to 10^5.
 

@@ -7,7 +7,7 @@ import ./bend { Bend, is_in_range }
 import ./curve { is_positive }
 import ./layout { follows_plan, has_short_leg, lay_out, lists_short_legs, setbacks_of }
 import ./path
-import ./polyline { Leg, legs_of, rounding_between }
+import ./polyline { Leg, is_repeated, legs_of, rounding_between }
 import ./problem
 
 pub type Point = curve.Point
@@ -137,14 +137,4 @@ pub spec fn are_valid_limits(points: [Point], radii: [F64], max_rate: F64) -> Bo
   radii.size == points.size - 2
     and is_positive(max_rate)
     and radii.all(radius => is_positive(radius))
-}
-
-// Whether a point's distance from the one before it is at most a trillionth of some coordinate of
-// the polyline, and so of its largest.
-pub spec fn is_repeated(points: [Point], at: Int) -> Bool {
-  if not (0 < at < points.size) { return false }
-  distance = (points[at].x - points[at - 1].x).hypot(points[at].y - points[at - 1].y)
-  any point in points {
-    distance <= point.x.abs() / 1e12 or distance <= point.y.abs() / 1e12
-  }
 }

@@ -216,6 +216,11 @@ test "a refusal reads as a sentence" {
     == "points 1 and 2 need to be 2.5 farther apart; points 4 and 6 need to be 10 farther apart"
 }
 
+test "the text for a repeat is true of a near one too" {
+  expect Problem.repeated_point(2).text()
+    == "point 2 is the same as the one before it, or very nearly"
+}
+
 test "a refusal that's about one point names it" {
   refusal = each(Problem.bad_point(7), :repeated_point(7), :turns_back(7), :bad_radius(7))
   expect refusal.text().contains("point 7")

@@ -37,9 +37,7 @@ pub fn legs_of(points: [Point]) -> List<Leg> fails Problem {
   if points.find_where(point => not point.is_finite()) is some(index) { fail :bad_point(index) }
 
   // A repeated point is refused and not merged, since its two radii could disagree.
-  for index in 1..points.size {
-    if points[index] == points[index - 1] { fail :repeated_point(index) }
-  }
+  if find_repeat(points) is some(index) { fail :repeated_point(index) }
 
   var legs = straights_of(points)
   for index in 1..legs.size {
@@ -49,6 +47,34 @@ pub fn legs_of(points: [Point]) -> List<Leg> fails Problem {
   }
 
   legs
+}
+
+// Finds the first point whose distance from the one before it is at most a trillionth of the
+// largest coordinate. That's of the whole polyline, since a point near the origin can carry the
+// rounding of one that's far away.
+fn find_repeat(points: [Point]) -> Int? {
+  proved require points.all(point => point.is_finite())
+
+  claim if result is some(at) { is_repeated(points, at) }
+  claim every at in 1..(result else points.size) { not is_repeated(points, at) }
+
+  largest = try points.map(point => point.max_abs_component()).max()
+
+  // Multiplying by 1e-12, which a float can't hold exactly, would miss some points at the limit.
+  limit = largest / 1e12
+  prove every point in points { point.max_abs_component() <= largest }
+  prove every point in points { max(point.x.abs(), point.y.abs()) / 1e12 <= limit }
+  prove any point in points { max(point.x.abs(), point.y.abs()) / 1e12 == limit }
+  for index in 1..points.size {
+    invariant every at in 1..index { not is_repeated(points, at) }
+
+    // The limit covers an exact repeat too, but the prover can't tell that its hypot is 0.
+    if points[index] == points[index - 1] { return index }
+    span = points[index] - points[index - 1]
+    if span.x.hypot(span.y) <= limit { return index }
+  }
+
+  none
 }
 
 // Returns the legs without their turns.
@@ -110,7 +136,7 @@ fn Leg.runs_straight_into(self, next: Leg) -> Bool {
   @is_in_line_with(next) and @direction.dot(next.direction) > 0.0
 }
 
-// A leg that's only a few roundings long is in line with anything, so the angle counts too.
+// Among the smallest floats, a leg's offset can round to 0 at a wide angle, so that counts too.
 fn Leg.turns_back_into(self, next: Leg) -> Bool {
   @is_in_line_with(next) and @direction.dot(next.direction) < min_reversal.cos()
 }
@@ -126,6 +152,15 @@ fn Leg.after(self, previous: Leg) -> Leg fails Problem {
 }
 
 // The claims are written in these terms.
+
+// Whether a point is the same as the one before it, or their distance is at most a trillionth of
+// some coordinate of the polyline, and so of its largest.
+pub spec fn is_repeated(points: [Point], at: Int) -> Bool {
+  if not (0 < at < points.size) { return false }
+  distance = (points[at].x - points[at - 1].x).hypot(points[at].y - points[at - 1].y)
+  points[at] == points[at - 1]
+    or any point in points { distance <= max(point.x.abs(), point.y.abs()) / 1e12 }
+}
 
 // Whether a leg's length is the distance between its two points, and its rounding is theirs.
 spec fn Leg.is_measured_on(self, points: [Point]) -> Bool {

@@ -108,11 +108,22 @@ test "a polyline turns back if it returns to within rounding of its line, and on
   }
 }
 
-test "a corner isn't a reversal just because a leg is only a few roundings long" {
+test "a leg that's only a few roundings long is a repeat, and not a reversal" {
   (back, aside) = (F64(each(1..=4)), F64(each(1..=4)))
   tip = (1.5 - back * F64.epsilon(), 1.5 + aside * F64.epsilon())
-  expect legs_through([(0.0, 1.5), (1.5, 1.5), tip]).size == 2
-  expect legs_through([tip, (1.5, 1.5), (0.0, 1.5)]).size == 2
+  expect legs_through([(0.0, 1.5), (1.5, 1.5), tip]) fails :repeated_point(2)
+  expect legs_through([tip, (1.5, 1.5), (0.0, 1.5)]) fails :repeated_point(1)
+}
+
+test "a corner isn't a reversal just because a leg is as short as it can be" {
+  (back, aside) = (F64(each(1..=4)), F64(each(1..=4)))
+  (size, step) = each((1.5, 1.5e-12), (1e-320, 5e-324))
+  tip = (size - back * step, size + aside * step)
+  expect legs_through([(0.0, size), (size, size), tip]).size == 2
+  expect legs_through([tip, (size, size), (0.0, size)]).size == 2
+
+  // This turns by 162°, but it's off its line by less than the smallest float.
+  expect legs_through([(-3e-320, -1e-320), (0.0, 0.0), (-5e-324, 0.0)]).size == 2
 }
 
 test "a reversal is named by its own point, whatever points its legs run through" {

@@ -21,7 +21,7 @@ Problem is Shown {
       :too_close(shortfalls) => shortfalls.map(shortfall => shortfall.text()).join("; ")
       :too_few_points => "a polyline needs at least two points"
       :bad_point(index) => "point {index} isn't finite"
-      :repeated_point(index) => "point {index} is the same as the one before it"
+      :repeated_point(index) => "point {index} is the same as the one before it, or very nearly"
       :turns_back(index) => "the polyline turns straight back at point {index}"
       :wrong_radius_count => "there must be one radius for each point but the first and the last"
       :bad_radius(index) => "the radius at point {index} must be positive and finite"

@@ -65,13 +65,22 @@ test "adding the missing lengths is enough for a bend of any size, anywhere" (
 
   // Outside this range, the rounding of a moved point can change the turn too much (NOTES.md).
   angle = (20.0 + 140.0 * F64(turn) / 255.0).to_radians()
+  length = size / each(10.0, 5.0)
   points: List<Point> = [
-    corner - toward(F64(heading)).scale(size / 10.0),
+    corner - toward(F64(heading)).scale(length),
     corner,
-    corner + toward(F64(heading) + angle).scale(size / 10.0),
+    corner + toward(F64(heading) + angle).scale(length),
   ]
 
   var plan = Plan { points, radii: [size], max_rate: 2.0 / size / size }
+
+  // Only the shortest of these legs can be repeats, and only from 10^7 out.
+  limit = plan.largest_coordinate() / 1e12
+  if [1, 2].first_where(at => (points[at] - points[at - 1]).length() <= limit) is some(repeat) {
+    expect plan.smooth() fails :repeated_point(named) and named == repeat
+    return
+  }
+
   expect plan.shortfalls().size == 2
   for shortfall in plan.shortfalls() {
     edit end = plan.points[if shortfall.from == 0 { 0 } else { 2 }]
