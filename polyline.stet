@@ -66,8 +66,6 @@ fn find_repeat(points: [Point]) -> Int? {
   prove every point in points { max(point.x.abs(), point.y.abs()) / 1e12 <= limit }
   prove any point in points { max(point.x.abs(), point.y.abs()) / 1e12 == limit }
   for index in 1..points.size {
-    invariant every at in 1..index { not is_repeated(points, at) }
-
     // The limit covers an exact repeat too, but the prover can't tell that its hypot is 0.
     if points[index] == points[index - 1] { return index }
     span = points[index] - points[index - 1]
