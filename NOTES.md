@@ -1,18 +1,12 @@
 # Notes
 
-## Open questions
-- "Corners too close for their transitions are refused together" could mean that both corners of a pair are named, or that every such pair is reported at once. The package does both: one failure lists each leg that's too short, with the points at its two ends and the length that it lacks.
-- The spec doesn't say whether a polyline can be closed. It's always open here, so its first and last points aren't corners, even if they're the same point.
-- Is a very slight turn still a corner if the points there are so close that each is within rounding of straight? Here it isn't, even if the whole turn is at one point. A point is dropped as soon as it's on the line from the last corner to a later point, so a leg can miss a point by a few roundings for every point that it runs through. At map coordinates in meters, a turn of 0.000006 radians with 500,000 points a millimeter apart after it was missed by 2 mm. Judging them all against the finished leg would stop that, but would put corners in most straights that are made by adding up a thousand steps, and a bend couldn't run past those.
-- Should a missing length always be enough at the first try? For a slight turn or a hairpin it occasionally isn't (see below). The alternative is a margin that grows as the turn nears 0° or 180°, which would overstate more.
-
 ## Rules that must always hold
 1. The steering never jumps: curvature is continuous along the whole path, and is zero at both ends.
 2. No bend is tighter than the radius that I gave for it.
 3. Curvature never changes faster than I allowed.
 4. The pieces cover the path's length in order, with no gaps, so every distance along it has a pose.
 5. The path follows my polyline from its first point to its last, with no jump in position or heading.
-6. If corners are too close, I get no path. I'm told about all of them at once, and how much length is missing.
+6. If corners are too close, I get no path. One failure lists every leg that's too short, with both of its points and the length that it lacks.
 7. If I give a point twice in a row, to within a trillionth of the polyline's largest coordinate, I get no path.
 8. I'm told that a point is repeated only if it's within that limit of the one before it, and no earlier point is.
 
@@ -20,5 +14,6 @@
 - A missing length is overstated by a billionth of the length that the leg needs, or by 8 roundings of its points' largest coordinate if that's more, to allow for the rounding of the moved points. Rounding can change a turn of under 20° or over 160° by more than that covers, and the leg is then refused again by a tiny length. Whether a leg fits is decided with no margin.
 - Bends may touch, with no straight between them, and a bend may start on the first point or end on the last.
 - A point counts as being on a straight line if it's off it by no more than a few roundings of the coordinates there. That's 8 near an end of the line and 4 at its middle, where a rounding is 2^-52 of the largest coordinate of the line's ends. Its radius isn't used, but still has to be valid.
+- Each point is judged against the line from the last corner to a later point, and not against the finished leg. That can lose a very slight turn (README.md), but false corners in a straight would hurt more.
 - A polyline turns back if it turns by over 179° and returns to within 8 such roundings of the leg that it came along. Any wider hairpin is a corner.
 - A piece's end is rounded up to the next float, so it can span a rounding more than its curve's length.

@@ -33,7 +33,9 @@ demo/main.stet is a longer example, which also handles corners that are too clos
 
 Use any one unit of length. A heading is in radians from the x axis toward the y axis, and keeps counting past a full circle. Curvature is 1 / radius, and is positive where the heading grows. To have a spiral of length L lead into a radius R, give a `max_rate` of 1 / (R × L).
 
-A point that the polyline runs straight through isn't a corner, and a bend may run past it. That allows for rounding, so a very slight turn among closely spaced points can count as straight (NOTES.md). For a closed loop, start and end at the same point in the middle of a straight.
+A point that the polyline runs straight through isn't a corner, and a bend may run past it. That allows for rounding, so a very slight turn among closely spaced points can count as straight. The path can then miss a point by up to about 2 × 10^-15 of the largest coordinate for each point on that straight. At map coordinates of 4,000,000 m, that's 7 nanometers a point, or 3.6 mm for a straight of 500,000 points.
+
+The polyline is open, so its first and last points aren't corners, even if they're the same point. For a closed loop, start and end at the same point in the middle of a straight.
 
 ## Refusals
 `smooth` fails with a `Problem`, and never shrinks a radius to make a bend fit. Indexes are into `points`.
@@ -46,6 +48,8 @@ A point that the polyline runs straight through isn't a corner, and a bend may r
 | `:repeated_point(i)` | A point is the same as the one before it, or very nearly. If there are several, this is the first. |
 | `:turns_back(i)` | The polyline reverses there. |
 | `:out_of_range` | A distance is near the largest float, or past it. |
+
+A slight turn or a hairpin may need a second try after its missing length is added, because the rounding of the moved point changes its angle. That's mostly far from the origin.
 
 A point is repeated if its distance from the one before it is at most a trillionth of the polyline's largest coordinate, ignoring signs. At map coordinates of 4,000,000 m, that's 4 micrometers. It goes for a corner, a point on a straight and either end, whether or not the two radii agree. So where you join two stretches of track, give the point that they share only once.
 
@@ -76,9 +80,10 @@ These hold for the refusals that `smooth` gives.
 ## What's only tested
 - Positions and headings: that they match the published Fresnel integrals and a plain integration, that they agree with the curvature, and that they don't jump from the first point to the last. Pieces meet to within rounding, and not exactly.
 - Which points are corners, which are run straight through and which turn back, the angle at each corner, and the room that each bend takes.
+- How far a straight can miss a point that it runs through.
 - That a bend's two spirals and its arc are each in the path exactly once.
 - That a polyline that fits is accepted. The proofs would allow a wrong `:turns_back` or `:out_of_range`, or a wrong refusal of a larger `Clothoid`.
-- That adding the missing lengths is enough, while adding a thousandth less than a leg lacks isn't. A missing length is for the angles as they are, so moving a point in a way that changes them needs another try. For a slight turn or a hairpin, the rounding of a moved point can do that, mostly far from the origin.
+- That adding the missing lengths is enough, apart from the second try above, while adding a thousandth less than a leg lacks isn't. A missing length is for the angles as they are, so moving a point in a way that changes them needs another try.
 - Numbers outside the ranges above: that a track is the same when it's scaled by up to 2^400 either way.
 - That no input causes a panic or a pose that isn't finite, and that every call ends. Some indexes and ranges are still checked at run time.
 

@@ -133,6 +133,21 @@ test "a track with points along a straight fits in both directions" {
   expect shapes(track) == [:straight, :spiral, :arc, :spiral, :straight]
 }
 
+test "a slight turn among 500,000 close points counts as straight, and is missed by under 3.6 mm" {
+  after: List<Point> =
+    List.filled_by(500_000, index => { vec2(5e5 + 6.9e-9 * F64(index), 4e6 + 0.001 * F64(index)) })
+
+  track = smooth(through([(5e5, 3.9e6)]) + after, List.filled(499_999, 100.0), 0.01)
+  expect shapes(track) == [:straight]
+  expect (pose(track, 1e5).position - after[0]).length() < 0.0036
+}
+
+test "a polyline that ends where it began has no bend there" {
+  points = through([(0.0, 0.0), (300.0, 0.0), (300.0, 300.0), (0.0, 0.0)])
+  corners = smooth(points, [10.0, 10.0], 0.01).pieces.map(piece => piece.corner)
+  expect corners == [none, 1, 1, 1, none, 2, 2, 2, none]
+}
+
 test "every leg that's too short is reported at once, with the length that it lacks" {
   points = through([(0.0, 0.0), (100.0, 0.0), (100.0, 900.0), (300.0, 900.0), (300.0, 910.0)])
   asked = setback * 1.000_000_001  // This has the margin for rounding.
