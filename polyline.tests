@@ -126,6 +126,15 @@ test "a corner isn't a reversal just because a leg is as short as it can be" {
   expect legs_through([(-3e-320, -1e-320), (0.0, 0.0), (-5e-324, 0.0)]).size == 2
 }
 
+test "the limit for a repeat holds among the smallest floats" {
+  // In units of 5e-324, these are a distance of 1 against a limit of 0.6, and 1.41 against 1.2.
+  expect legs_through([(3e-312, 0.0), (0.0, 0.0), (0.0, 5e-324)]).size == 2
+  expect legs_through([(6e-312, 0.0), (0.0, 0.0), (5e-324, 5e-324)]).size == 2
+
+  // This limit is 1.46.
+  expect legs_through([(7.2e-312, 0.0), (0.0, 0.0), (5e-324, 5e-324)]) fails :repeated_point(2)
+}
+
 test "a reversal is named by its own point, whatever points its legs run through" {
   there_and_back = [0.0, 1.0, 2.0, 3.0, 2.5, 1.5, 0.5]
   expect legs_through(there_and_back.map(x => (x, 7.0))) fails :turns_back(3)
