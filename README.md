@@ -73,7 +73,7 @@ These hold for the refusals that `smooth` gives.
 - The legs run end to end from the first point to the last, and each is as long as its points are apart.
 - Given the corners and the room that each bend takes, `smooth` fails with `:too_close` exactly when a leg is too short. That lists every such leg once, in order, and no other. Each asks for what it lacks, plus at most a billionth of the length that it needs, or 8 roundings of its points' coordinates if that's more. It never asks for less than those roundings, so adding it to a point always moves it.
 - `:too_few_points`, `:wrong_radius_count`, `:bad_point`, `:repeated_point`, `:bad_radius` and `:bad_rate` are only given for an input that has that fault, at the index that they name.
-- A polyline with a repeated point always gets `:repeated_point`, for the first such point, unless a point isn't finite. Then it gets `:bad_point`. The distance is as `hypot` gives it, and the limit is rounded to the nearest float.
+- A polyline with a repeated point always gets `:repeated_point`, for the first such point, unless a point isn't finite. Then it gets `:bad_point`. The distance and the limit are both rounded, and the proof takes `hypot` on trust.
 
 `Clothoid` fails with `:bad_length` exactly when the length isn't positive and finite. It accepts any other length up to 10^9, with coordinates and a heading up to 10^14 and curvatures up to 10^5.
 

@@ -6,6 +6,10 @@ import ./problem { Problem }
 // A turn has to be sharper than this to be described as going straight back.
 const min_reversal = 179.0.to_radians()
 
+// A distance and its limit are compared at this scale, so that neither is lost among the smallest
+// floats. It's a power of two, which adds no rounding, and under a trillion, so a limit is finite.
+const zoom = F64(1 << 39)
+
 // A straight line between two points, each of which is a corner or an end of the polyline.
 pub data Leg {
   from: Int,
@@ -61,14 +65,14 @@ fn find_repeat(points: [Point]) -> Int? {
   largest = try points.map(point => point.max_abs_component()).max()
 
   // Multiplying by 1e-12, which a float can't hold exactly, would miss some points at the limit.
-  limit = largest / 1e12
+  limit = largest / (1e12 / zoom)
   prove every point in points { point.max_abs_component() <= largest }
-  prove every point in points { max(point.x.abs(), point.y.abs()) / 1e12 <= limit }
-  prove any point in points { max(point.x.abs(), point.y.abs()) / 1e12 == limit }
+  prove every point in points { max(point.x.abs(), point.y.abs()) / (1e12 / zoom) <= limit }
+  prove any point in points { max(point.x.abs(), point.y.abs()) / (1e12 / zoom) == limit }
   for index in 1..points.size {
     // The limit covers an exact repeat too, but the prover can't tell that its hypot is 0.
     if points[index] == points[index - 1] { return index }
-    span = points[index] - points[index - 1]
+    span = (points[index] - points[index - 1]).scale(zoom)
     if span.x.hypot(span.y) <= limit { return index }
   }
 
@@ -155,9 +159,11 @@ fn Leg.after(self, previous: Leg) -> Leg fails Problem {
 // some coordinate of the polyline, and so of its largest.
 pub spec fn is_repeated(points: [Point], at: Int) -> Bool {
   if not (0 < at < points.size) { return false }
-  distance = (points[at].x - points[at - 1].x).hypot(points[at].y - points[at - 1].y)
-  points[at] == points[at - 1]
-    or any point in points { distance <= max(point.x.abs(), point.y.abs()) / 1e12 }
+  (before, here) = (points[at - 1], points[at])
+  distance = ((here.x - before.x) * zoom).hypot((here.y - before.y) * zoom)
+  here == before or any point in points {
+    distance <= max(point.x.abs(), point.y.abs()) / (1e12 / zoom)
+  }
 }
 
 // Whether a leg's length is the distance between its two points, and its rounding is theirs.
