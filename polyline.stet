@@ -62,7 +62,8 @@ fn find_repeat(points: [Point]) -> Int? {
   claim if result is some(at) { is_repeated(points, at) }
   claim every at in 1..(result else points.size) { not is_repeated(points, at) }
 
-  largest = try points.map(point => point.max_abs_component()).max()
+  farthest = try points.max_by(point => point.max_abs_component())
+  largest = farthest.max_abs_component()
 
   // Multiplying by 1e-12, which a float can't hold exactly, would miss some points at the limit.
   limit = largest / (1e12 / zoom)
