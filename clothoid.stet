@@ -91,6 +91,10 @@ pub fn smooth(points: [Point], radii: [F64], max_rate: F64) -> Path fails Proble
   }
 
   legs = legs_of(points)
+
+  // This ties a missing length to its points' rounding, which otherwise takes a long search.
+  prove every leg in legs { leg.rounding == rounding_between(points, leg.from, leg.to) }
+
   if radii.size != points.size - 2 { fail :wrong_radius_count }
   if radii.find_where(radius => not is_positive(radius)) is some(at) { fail :bad_radius(at + 1) }
   if not is_positive(max_rate) { fail :bad_rate }
