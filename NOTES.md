@@ -9,6 +9,9 @@
 6. If corners are too close, I get no path. One failure lists every leg that's too short, with both of its points and the length that it lacks.
 7. If I give a point twice in a row, to within a trillionth of the polyline's largest coordinate, I get no path.
 8. I'm told that a point is repeated only if it's within that limit of the one before it, and no earlier point is.
+9. On a circuit, position, heading and curvature never jump at the start line, on any lap.
+10. Starting a circuit's list at another of its points gives the same bends and lap length, or the same short legs, apart from rounding and the very slight turns that may count as straight.
+11. Rules 1 to 8 hold all the way round a circuit, with the start line for its ends. The point before point 0 is the last.
 
 ## Other rules
 - A missing length is overstated by a billionth of the length that the leg needs, or by 8 roundings of its points' largest coordinate if that's more, to allow for the rounding of the moved points. Rounding can change a turn of under 20° or over 160° by more than that covers, and the leg is then refused again by a tiny length. Whether a leg fits is decided with no margin.
@@ -17,3 +20,7 @@
 - Each point is judged against the line from the last corner to a later point, and not against the finished leg. That can lose a very slight turn (README.md), but false corners in a straight would hurt more.
 - A polyline turns back if it turns by over 179° and returns to within 8 such roundings of the leg that it came along. Any wider hairpin is a corner.
 - A piece's end is rounded up to the next float, so it can span a rounding more than its curve's length.
+- A circuit's start line is on the leg that leaves point 0 or runs through it, at the place nearest to point 0 that's outside that leg's two bends. It belongs to the later lap, and to its first piece.
+- A lap's start line is seldom exactly a float, so the nearest one, which is the lap's number times its length, counts as on it. That moves a pose by at most half a rounding of the distance. Any other distance short of the line is on the earlier lap, even -1e-20.
+- A circuit's corners are looked for from its point with the least x, and then the least y, so where the list starts doesn't decide which slight turns count as straight.
+- A circuit's refusals come in the same order as a polyline's. Of several repeats or reversals, the lowest index is named. Short legs are listed by the corner that they leave, so the one that closes the circuit is last, even if it runs through point 0.
