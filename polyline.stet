@@ -1,7 +1,7 @@
 // Finds a polyline's corners, and the legs between them.
 import math { pi, tau }
 import ./curve { Point }
-import ./problem { Problem }
+import ./problem { CircuitProblem, Problem }
 
 // A turn has to be sharper than this to be described as going straight back.
 const min_reversal = 179.0.to_radians()
@@ -48,6 +48,25 @@ pub fn legs_of(points: [Point]) -> List<Leg> fails Problem {
     invariant are_chained(legs, points) and point_after(legs, legs.size) == points.size - 1
 
     legs[index] = legs[index].after(legs[index - 1])
+  }
+
+  legs
+}
+
+// Returns the legs that a lap of a circuit runs along. The first leaves point 0 or runs through it.
+// The lap ends on that leg too, so it's listed again, with the turn and the heading that it has
+// then.
+pub fn lap_legs_of(points: [Point]) -> List<Leg> fails CircuitProblem {
+  if points.size < 3 { fail :too_few_points }
+  if points.find_where(point => not point.is_finite()) is some(index) { fail :bad_point(index) }
+  if find_repeat(points.last_items(1) + points) is some(index) { fail :repeated_point(index - 1) }
+
+  var legs = straights_round(points) catch _ { fail :out_of_range }
+
+  // A lap comes to a corner at point 0 last, but a reversal there has to be named first.
+  if legs[0].from == 0 and legs[legs.size - 2].turns_back_into(legs[0]) { fail :turns_back(0) }
+  for index in 1..legs.size {
+    legs[index] = legs[index].after(legs[index - 1]) catch _ { fail :turns_back(legs[index].from) }
   }
 
   legs
@@ -108,6 +127,48 @@ fn straights_of(points: [Point]) -> List<Leg> fails Problem {
   }
 
   legs
+}
+
+// Returns a lap's legs without their turns.
+fn straights_round(points: [Point]) -> List<Leg> fails Problem {
+  corners = corners_round(points)
+  stops = if corners[0] == 0 {
+    corners + corners[..2]
+  } else {
+    corners.last_items(1) + corners + corners[..1]
+  }
+
+  var legs = List<Leg>()
+  for index in 1..stops.size {
+    legs.push(leg_between(points, stops[index - 1], stops[index]))
+  }
+
+  legs
+}
+
+// Returns the indexes of a circuit's corners, from the lowest to the highest.
+fn corners_round(points: [Point]) -> List<Int> fails Problem {
+  // A slight turn is judged by the points before it, so the search has to begin at the same point
+  // wherever the list does.
+  cut = points.find_min_by(point => (point.x, point.y)) else panic("a circuit has points")
+  found = straights_of(points[cut..] + points[..cut + 1]).map(leg => (cut + leg.from) % points.size)
+
+  // The cut may be on a straight. Once that's whole, it can take in more points at either end.
+  var first = 0, last = found.size - 1
+  while last - first >= 2 {
+    closing = leg_between(points, found[last], found[first])
+    if leg_between(points, found[last - 1], found[last]).runs_straight_into(closing) {
+      last -= 1
+    } else if closing.runs_straight_into(leg_between(points, found[first], found[first + 1])) {
+      first += 1
+    } else {
+      break
+    }
+  }
+
+  kept = found[first..last + 1]
+  lowest = kept.find_min_by(corner => corner) else panic("a circuit has corners")
+  kept[lowest..] + kept[..lowest]
 }
 
 fn leg_between(points: [Point], from: Int, to: Int) -> Leg fails Problem {

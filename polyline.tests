@@ -148,3 +148,69 @@ test "a polyline that can't be followed is refused, and the point is named" {
   expect legs_through([(0.0, 0.0), (1.0, 3.0), each((0.0, 0.0), (0.5, 1.5))]) fails :turns_back(1)
   expect legs_through([(-1e308, 0.0), (1e308, 0.0)]) fails :out_of_range
 }
+
+fn lap_through(pairs: [(F64, F64)]) -> List<Leg> { lap_legs_of(pairs.map(((x, y)) => vec2(x, y))) }
+
+// Returns a circuit's corners in order, as they're found when its list starts at another point.
+fn corners_from(points: [Point], start: Int) -> List<Int> {
+  legs = lap_legs_of(points[start..] + points[..start])
+  legs[1..].map(leg => (leg.from + start) % points.size).sorted()
+}
+
+test "a lap starts and ends on the leg that leaves point 0, a whole turn apart" {
+  legs = lap_through([(0.0, 0.0), (4.0, 0.0), (4.0, 3.0), (0.0, 3.0)])
+  expect legs.map(leg => (leg.from, leg.to)) == [(0, 1), (1, 2), (2, 3), (3, 0), (0, 1)]
+  expect legs.map(leg => leg.heading / pi) == [0.0, 0.5, 1.0, 1.5, 2.0]
+  expect legs[1..].all(leg => leg.turn == pi / 2.0)
+}
+
+test "a leg can run through point 0, and through the points on each side of it" {
+  legs = lap_through([(2.0, 0.0), (3.0, 0.0), (4.0, 0.0), (4.0, 3.0), (0.0, 0.0), (1.0, 0.0)])
+  expect legs.map(leg => (leg.from, leg.to)) == [(4, 2), (2, 3), (3, 4), (4, 2)]
+}
+
+test "a circuit's leftmost point isn't a corner if only rounding puts it there" (noise: [i8; 9]) {
+  // Near the origin these look like corners, until their line reaches its far end.
+  var points: List<Point> = [vec2(0.0, -1.0)]
+  for index, aside in noise { points.push(vec2(F64(aside) * 1e-15, F64(index))) }
+  points.extend([vec2(0.0, 1000.0), vec2(500.0, 0.0)])
+  expect corners_from(points, each(0..12)) == [0, 10, 11]
+  expect corners_from(points.reversed(), each(0, 5)) == [0, 1, 11]
+}
+
+test "a slight corner stays at its own point when the list starts just before it" {
+  // Seen from point 1 alone, point 2 is within rounding of the line to point 3.
+  points = [
+    vec2(0.0, 0.0),
+    vec2(500.0 - 2e-9, 0.0),
+    vec2(500.0, 0.0),
+    vec2(1e3, 0.1),
+    vec2(9.0, 900.0),
+  ]
+  expect corners_from(points, each(0..5)) == [0, 2, 3, 4]
+}
+
+test "a circuit that turns back is refused at the lowest such index" {
+  spur = [(0.0, 0.0), (400.0, 0.0), (400.0, 300.0), (200.0, 300.0), (200.0, 0.0)]
+  expect lap_through(spur) fails :turns_back(0)
+  expect lap_through(spur[1..] + spur[..1]) fails :turns_back(4)
+  expect lap_through([(100.0, 0.0), (200.0, 0.0), (0.0, 0.0)]) fails :turns_back(1)
+  expect lap_through([(200.0, 0.0), (100.0, 0.0), (0.0, 0.0)]) fails :turns_back(0)
+}
+
+test "the point before a circuit's first is its last" {
+  [a, b, c] = [(0.0, 0.0), (400.0, 0.0), (400.0, 300.0)]
+  expect lap_through([a, b, b, c, a]) fails :repeated_point(0)
+  expect lap_through([a, b, b, c, c]) fails :repeated_point(2)
+  expect lap_through([a, b, c, c]) fails :repeated_point(3)
+
+  // The limit is a trillionth of the largest coordinate, even if that's a stray point's.
+  expect lap_through([a, (1e15, 0.0), (0.0, 1000.0)]) fails :repeated_point(0)
+  expect lap_through([a, (1e15, 0.0), (0.0, 1000.001)]) succeeds
+}
+
+test "a circuit that can't be followed is refused" {
+  expect lap_through(List.filled(each(0..3), (F64.nan(), 0.0))) fails :too_few_points
+  expect lap_through([(0.0, 0.0), (1.0, F64.infinity()), (0.0, 0.0)]) fails :bad_point(1)
+  expect lap_through([(-1e308, 0.0), (0.0, 1e308), (1e308, 0.0)]) fails :out_of_range
+}

@@ -11,6 +11,18 @@ pub type Problem =
   | bad_rate
   | out_of_range
 
+// A circuit has the same problems, but its limits are different and so are its texts.
+pub type CircuitProblem =
+  | too_close(List<Shortfall>)
+  | too_few_points
+  | bad_point(Int)
+  | repeated_point(Int)
+  | turns_back(Int)
+  | wrong_radius_count
+  | bad_radius(Int)
+  | bad_rate
+  | out_of_range
+
 // Two points that are too close for the bends between them, and how much farther apart they'd have
 // to be. Each is a corner or an end of the polyline.
 pub data Shortfall { from: Int, to: Int, missing: F64 }
@@ -27,6 +39,23 @@ Problem is Shown {
       :bad_radius(index) => "the radius at point {index} must be positive and finite"
       :bad_rate => "the limit on how fast curvature changes must be positive and finite"
       :out_of_range => "a distance is too large for a float"
+    }
+  }
+}
+
+CircuitProblem is Shown {
+  fn text(self) -> Text {
+    match self {
+      :too_few_points => "a circuit needs at least three points"
+      :repeated_point(0) => "point 0 is the same as the last point, or very nearly"
+      :turns_back(index) => "the circuit turns straight back at point {index}"
+      :wrong_radius_count => "there must be one radius for each point"
+      :too_close(shortfalls) => Problem.too_close(shortfalls).text()
+      :bad_point(index) => Problem.bad_point(index).text()
+      :repeated_point(index) => Problem.repeated_point(index).text()
+      :bad_radius(index) => Problem.bad_radius(index).text()
+      :bad_rate => Problem.bad_rate.text()
+      :out_of_range => Problem.out_of_range.text()
     }
   }
 }
