@@ -4,10 +4,11 @@
 pub module
 
 import ./bend { Bend, is_in_range }
+import ./circuit
 import ./curve { is_positive }
-import ./layout { follows_plan, has_short_leg, lay_out, lists_short_legs, setbacks_of }
+import ./layout { follows_plan, has_short_leg, lay_out, lay_out_lap, lists_short_legs, setbacks_of }
 import ./path
-import ./polyline { Leg, is_repeated, legs_of, rounding_between }
+import ./polyline { Leg, is_repeated, lap_legs_of, legs_of, rounding_between, whole_turns_of }
 import ./problem
 
 pub type Point = curve.Point
@@ -17,7 +18,9 @@ pub type CurveProblem = curve.CurveProblem
 pub type Path = path.Path
 pub type Piece = path.Piece
 pub type Shape = path.Shape
+pub type Circuit = circuit.Circuit
 pub type Problem = problem.Problem
+pub type CircuitProblem = problem.CircuitProblem
 pub type Shortfall = problem.Shortfall
 
 // Returns a path from the first point to the last, with a spiral, an arc and a second spiral in
@@ -102,26 +105,39 @@ pub fn smooth(points: [Point], radii: [F64], max_rate: F64) -> Path fails Proble
   lay_out(points, legs, fit_bends(legs, radii, max_rate))
 }
 
-// Returns the bend that leads into each leg but the first.
-fn fit_bends(legs: [Leg], radii: [F64], max_rate: F64) -> List<Bend> {
+// Returns a closed circuit through at least three points, of which the last leads back to the
+// first. There's a radius for every point, so radii[0] is for points[0].
+pub fn smooth_circuit(points: [Point], radii: [F64], max_rate: F64) -> Circuit
+    fails CircuitProblem {
+  legs = lap_legs_of(points)
+  if radii.size != points.size { fail :wrong_radius_count }
+  if radii.find_where(radius => not is_positive(radius)) is some(at) { fail :bad_radius(at) }
+  if not is_positive(max_rate) { fail :bad_rate }
+
+  lap = lay_out_lap(points, legs, fit_bends(legs, radii, max_rate, first: 0))
+  Circuit.of(lap, whole_turns_of(legs))
+}
+
+// Returns the bend that leads into each leg but the first. radii[0] is for the point `first`.
+fn fit_bends(legs: [Leg], radii: [F64], max_rate: F64, first: Int = 1) -> List<Bend> {
   proved require legs.size > 0, is_positive(max_rate), radii.all(radius => is_positive(radius))
-  proved require every index in 1..legs.size { 1 <= legs[index].from <= radii.size }
+  proved require every index in 1..legs.size { 0 <= legs[index].from - first < radii.size }
 
   // Each bend is as tight as its own corner's radius allows, whatever the other radii are.
   claim result.size == legs.size - 1
   claim every index, bend in result {
     spec leg = legs[index + 1]
-    spec radius = radii[leg.from - 1]
+    spec radius = radii[leg.from - first]
     if is_in_range(leg.turn, radius, max_rate) { bend.is_tightest(leg.turn, radius, max_rate) }
   }
 
   claim every index, bend in result {
-    bend.peak.abs() <= 1.0 / radii[legs[index + 1].from - 1] and every curve: Clothoid {
+    bend.peak.abs() <= 1.0 / radii[legs[index + 1].from - first] and every curve: Clothoid {
       if bend.includes(curve) { curve.keeps_to_rate(max_rate) }
     }
   }
 
-  legs[1..].map(leg => Bend.fit(leg.turn, radii[leg.from - 1], max_rate))
+  legs[1..].map(leg => Bend.fit(leg.turn, radii[leg.from - first], max_rate))
 }
 
 // Returns the most curvature that a piece may have, which is none at all outside a bend.

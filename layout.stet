@@ -3,7 +3,7 @@ import ./bend { Bend }
 import ./curve { Clothoid, Point, Pose }
 import ./path { Path, Piece }
 import ./polyline { Leg }
-import ./problem { Problem, Shortfall }
+import ./problem { CircuitProblem, Problem, Shortfall }
 
 // A missing length is overstated by this fraction of what the leg needs. Moving points apart rounds
 // their angles anew, so a leg that grew by exactly what it lacked would often be refused again.
@@ -24,7 +24,26 @@ pub fn lay_out(points: [Point], legs: [Leg], bends: [Bend]) -> Path fails Proble
   setbacks = setbacks_of(bends)
   shortfalls = shortfalls_of(legs, setbacks)
   if not shortfalls.is_empty() { fail :too_close(shortfalls) }
-  join(points, legs, bends, setbacks) catch _ { fail :out_of_range }
+  join(points, legs, bends, setbacks, none) catch _ { fail :out_of_range }
+}
+
+// Lays one lap of a circuit along its legs, of which the last is the first again.
+pub fn lay_out_lap(points: [Point], legs: [Leg], bends: [Bend]) -> Path fails CircuitProblem {
+  proved require legs.size == bends.size + 1, bends.size > 0
+
+  // The first leg starts with the lap's last bend, and the last leg ends with its first.
+  var setbacks = setbacks_of(bends) catch _ { fail :out_of_range }
+  setbacks[0] = setbacks[bends.size]
+  setbacks[legs.size] = setbacks[1]
+
+  // That leg is only checked once. It comes last, unless it leaves point 0.
+  first = if legs[0].from == 0 { 0 } else { 1 }
+  end = first + bends.size
+  shortfalls = shortfalls_of(legs[first..end], setbacks[first..end + 1])
+  if not shortfalls.is_empty() { fail :too_close(shortfalls) }
+
+  start = legs[0].direction.dot(points[0] - points[legs[0].from])
+  join(points, legs, bends, setbacks, start) catch _ { fail :out_of_range }
 }
 
 // Returns the length that's set aside at the start of each leg, and at the end of the last.
@@ -75,10 +94,14 @@ fn shortfalls_of(legs: [Leg], setbacks: [F64]) -> List<Shortfall> {
 }
 
 // Each straight and bend is placed from the polyline, and not from the end of the piece before it,
-// so errors don't build up along the path.
-fn join(points: [Point], legs: [Leg], bends: [Bend], setbacks: [F64]) -> Path {
+// so errors don't build up along the path. For a lap, `start` is how far along its leg point 0 is.
+fn join(points: [Point], legs: [Leg], bends: [Bend], setbacks: [F64], start: F64?) -> Path {
   proved require legs.size == bends.size + 1, setbacks.size == legs.size + 1
-  proved require setbacks[0] == 0.0, setbacks[legs.size] == 0.0
+  proved require if start is none {
+    setbacks[0] == setbacks[legs.size] == 0.0
+  } else {
+    bends.size > 0
+  }
 
   // No path is built from bends that overlap.
   proved require every index in 0..legs.size { not (overlap(legs, setbacks, index) > 0.0) }
@@ -94,9 +117,16 @@ fn join(points: [Point], legs: [Leg], bends: [Bend], setbacks: [F64]) -> Path {
       reaches(path.pieces, legs[done + 1].from, bends[done].peak)
     }
 
-    spare = leg.length - needed_length(setbacks, index)
+    // A lap starts with what's left of its straight after point 0, and ends with the rest.
+    var before = setbacks[index], after = setbacks[index + 1]
+    if start is some(along) {
+      if index == 0 { before = max(before, along) }
+      if index == bends.size { after = max(after, leg.length - along) }
+    }
+
+    spare = leg.length - (before + after)
     if spare > 0.0 {
-      position = points[leg.from] + leg.direction.scale(setbacks[index])
+      position = points[leg.from] + leg.direction.scale(before)
       path.append(Clothoid(Pose { position, heading: leg.heading }, 0.0, spare), none)
     }
 

@@ -72,6 +72,12 @@ pub fn lap_legs_of(points: [Point]) -> List<Leg> fails CircuitProblem {
   legs
 }
 
+// Returns the whole turns between a lap's first leg and its return to that leg.
+pub fn whole_turns_of(legs: [Leg]) -> Int {
+  turns = (legs[legs.size - 1].heading - legs[0].heading) / tau
+  turns.round().to_int() else panic("each leg adds less than half a turn")
+}
+
 // Finds the first point whose distance from the one before it is at most a trillionth of the
 // largest coordinate. That's of the whole polyline, since a point near the origin can carry the
 // rounding of one that's far away.
