@@ -1,8 +1,55 @@
 // A closed path, which can be followed lap after lap.
-import ./path { Path }
+import math { tau }
+import ./curve { Pose }
+import ./path { Path, Piece }
+
+const max_laps = 1e9
+
+// Which lap a distance is on, and how far into it. Lap 0 starts at distance 0, and lap -1 ends
+// there.
+pub data Progress { lap: Int, distance: F64 }
 
 // The lap runs from the start line round to it again. Each whole turn adds a full circle to the
 // heading, so a figure of eight makes none.
 pub type Circuit { pub readonly lap: Path, pub readonly whole_turns: Int }
 
 internal fn Circuit.of(take lap: Path, whole_turns: Int) -> Circuit { Circuit { lap, whole_turns } }
+
+// Returns none if the distance isn't finite, or is more than a billion laps either way. The start
+// line belongs to the later lap.
+pub fn Circuit.progress_at(self, distance: F64) -> Progress? {
+  length = @lap.length
+  if not (distance.is_finite() and distance.abs() <= max_laps * length) { return none }
+
+  nearest = (distance / length).round()
+  lap = nearest.to_int() else panic("that's within a billion laps")
+
+  // A caller can only name a start line by this product, which may round to just short of it.
+  if distance == nearest * length { return Progress { lap, distance: 0.0 } }
+
+  // Rounding the product first would lose more digits with each lap.
+  past_line = (-nearest).mul_add(length, distance)
+  progress = if past_line >= 0.0 {
+    Progress { lap, distance: past_line }
+  } else {
+    Progress { lap: lap - 1, distance: length + past_line }
+  }
+
+  // Just short of the line, that sum can round up to a whole lap.
+  Progress { ..progress, distance: min(progress.distance, length.nextafter(0.0)) }
+}
+
+// Returns the pose at a distance on any lap, or none where `progress_at` does. Position and
+// curvature repeat on each lap, and the heading keeps counting.
+pub fn Circuit.at(self, distance: F64) -> Pose? {
+  progress = try @progress_at(distance)
+  pose = @lap.at(progress.distance) else panic("that's on the lap")
+  Pose { ..pose, heading: pose.heading + F64(progress.lap) * F64(@whole_turns) * tau }
+}
+
+// Returns the piece of the lap that a distance is on, or none where `progress_at` does. Where two
+// pieces meet, that's the later one.
+pub fn Circuit.piece_at(self, distance: F64) -> Piece? {
+  progress = try @progress_at(distance)
+  @lap.piece_at(progress.distance)
+}

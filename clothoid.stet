@@ -19,6 +19,7 @@ pub type Path = path.Path
 pub type Piece = path.Piece
 pub type Shape = path.Shape
 pub type Circuit = circuit.Circuit
+pub type Progress = circuit.Progress
 pub type Problem = problem.Problem
 pub type CircuitProblem = problem.CircuitProblem
 pub type Shortfall = problem.Shortfall

@@ -1,5 +1,6 @@
 // Fits the circuits whose answers are known, through what a user can call.
-import clothoid { Circuit, Point, Pose, smooth, smooth_circuit }
+import clothoid { Circuit, Point, Pose, Progress, smooth, smooth_circuit }
+import math { tau }
 import vectors { vec2 }
 
 const rate = 0.0004
@@ -129,4 +130,80 @@ test "a lap that's too long for a float is refused" {
   square = [(0.0, 0.0), (3e307, 0.0), (3e307, 3e307), (0.0, 3e307)]
   expect fit(square) succeeds
   expect fit(square[..] + square[..]) fails :out_of_range
+}
+
+fn progress(circuit: Circuit, distance: F64) -> Progress {
+  circuit.progress_at(distance) else panic("it's within a billion laps")
+}
+
+test "a negative distance is on an earlier lap" {
+  circuit = fit(rectangle)
+  expect_pose(circuit.at(-10.0), 66.858338, 0.066665, -0.02, 0.004)
+  expect progress(circuit, -10.0).lap == -1
+  expect is_about(progress(circuit, -10.0).distance, 1289.295762)
+  expect circuit.piece_at(-10.0) == circuit.lap.pieces[15]
+}
+
+test "the heading keeps counting by each lap's whole turns" {
+  circuit = fit(rectangle)
+  expect_pose(circuit.at(3000.0), 400.0, 103.442474, 14.137167)
+  expect progress(circuit, 3000.0).lap == 2
+  expect is_about(progress(circuit, 3000.0).distance, 401.408476)
+
+  expect_pose(fit(clockwise).at(1400.0), 0.0, 177.562176, -4.712389)
+  expect_pose(fit(eight).at(-10_000.0), -300.0, -48.637756, -1.570796)
+  expect progress(fit(eight), -10_000.0).lap == -5
+}
+
+test "the start line belongs to the later lap, and to its first piece" {
+  circuit = fit(rectangle)
+  expect_pose(circuit.at(circuit.lap.length), 76.857938, 0.0, 6.283185)
+
+  for lap in List.filled_by(100, index => index - 50)
+      + [-1_000_000_000, 999_999_999, 1_000_000_000] {
+    line = F64(lap) * circuit.lap.length
+    expect circuit.progress_at(line) == Progress { lap, distance: 0.0 }
+    expect circuit.piece_at(line) == circuit.lap.pieces[0]
+    expect circuit.at(line) == Pose { position: vec2(setback(), 0.0), heading: F64(lap) * tau }
+  }
+}
+
+test "a float to either side of a start line is on that side's lap" (far: i16) {
+  circuit = fit(rectangle)
+  lap = Int(far) * each(0, 1, 30_001)
+  line = F64(lap) * circuit.lap.length
+  (before, after) = (line.nextafter(-1e300), line.nextafter(1e300))
+  expect progress(circuit, before).lap == lap - 1 and progress(circuit, after).lap == lap
+  expect circuit.piece_at(before) == circuit.lap.pieces[15]
+  expect circuit.piece_at(after) == circuit.lap.pieces[0]
+}
+
+test "a distance that's barely negative has the pose of distance 0, and is still on lap -1" {
+  circuit = fit(rectangle)
+  expect_pose(circuit.at(-1e-20), 76.857938, 0.0, 0.0)
+  expect progress(circuit, -1e-20).lap == -1
+  expect progress(circuit, -1e-20).distance < circuit.lap.length
+  expect circuit.progress_at(-0.0) == Progress { lap: 0, distance: 0.0 }
+}
+
+test "a far lap loses no digits of the distance into it" (far: i32) {
+  circuit = fit(rectangle)
+  distance = F64(far) * 600.1 + 0.5
+  expect progress(circuit, distance).distance == distance.floor_mod(circuit.lap.length)
+}
+
+test "there's no answer past a billion laps, or for a distance that isn't finite" {
+  circuit = fit(rectangle)
+  just_past = (1e9 * circuit.lap.length).nextafter(2e12)
+  distance = each(just_past, 2e12, 1.7e308, F64.infinity(), F64.nan()) * each(1.0, -1.0)
+  expect circuit.at(distance) is none and circuit.piece_at(distance) is none
+  expect circuit.progress_at(distance) is none
+}
+
+test "every finite distance has a pose if a billion laps are too long for a float" {
+  circuit = fit([(0.0, 0.0), (3e307, 0.0), (3e307, 3e307), (0.0, 3e307)])
+  expect circuit.at(each(F64.max_value(), -F64.max_value())) is some(pose)
+    and pose.position.is_finite()
+  expect progress(circuit, -F64.max_value()).lap == -2
+  expect circuit.at(F64.infinity()) is none
 }
