@@ -18,6 +18,28 @@ internal fn Circuit.of(take lap: Path, whole_turns: Int) -> Circuit { Circuit { 
 // Returns none if the distance isn't finite, or is more than a billion laps either way. The start
 // line belongs to the later lap.
 pub fn Circuit.progress_at(self, distance: F64) -> Progress? {
+  progress = try @locate(distance)
+  Progress { ..progress, distance: min(progress.distance, @lap.length.nextafter(0.0)) }
+}
+
+// Returns the pose at a distance on any lap, or none where `progress_at` does. Position and
+// curvature repeat on each lap, and the heading keeps counting.
+pub fn Circuit.at(self, distance: F64) -> Pose? {
+  progress = try @locate(distance)
+  pose = @lap.at(progress.distance) else panic("that's on the lap")
+  Pose { ..pose, heading: pose.heading + F64(progress.lap) * F64(@whole_turns) * tau }
+}
+
+// Returns the piece of the lap that a distance is on, or none where `progress_at` does. Where two
+// pieces meet, that's the later one.
+pub fn Circuit.piece_at(self, distance: F64) -> Piece? {
+  progress = try @locate(distance)
+  @lap.piece_at(progress.distance) else panic("that's on the lap")
+}
+
+// Just short of distance 0, the distance into lap -1 can round up to the whole lap. A pose has to
+// be taken there, since a float earlier may already be well into a bend.
+fn Circuit.locate(self, distance: F64) -> Progress? {
   length = @lap.length
   if not (distance.is_finite() and distance.abs() <= max_laps * length) { return none }
 
@@ -29,27 +51,6 @@ pub fn Circuit.progress_at(self, distance: F64) -> Progress? {
 
   // Rounding the product first would lose more digits with each lap.
   past_line = (-nearest).mul_add(length, distance)
-  progress = if past_line >= 0.0 {
-    Progress { lap, distance: past_line }
-  } else {
-    Progress { lap: lap - 1, distance: length + past_line }
-  }
-
-  // Just short of the line, that sum can round up to a whole lap.
-  Progress { ..progress, distance: min(progress.distance, length.nextafter(0.0)) }
-}
-
-// Returns the pose at a distance on any lap, or none where `progress_at` does. Position and
-// curvature repeat on each lap, and the heading keeps counting.
-pub fn Circuit.at(self, distance: F64) -> Pose? {
-  progress = try @progress_at(distance)
-  pose = @lap.at(progress.distance) else panic("that's on the lap")
-  Pose { ..pose, heading: pose.heading + F64(progress.lap) * F64(@whole_turns) * tau }
-}
-
-// Returns the piece of the lap that a distance is on, or none where `progress_at` does. Where two
-// pieces meet, that's the later one.
-pub fn Circuit.piece_at(self, distance: F64) -> Piece? {
-  progress = try @progress_at(distance)
-  @lap.piece_at(progress.distance)
+  if past_line >= 0.0 { return Progress { lap, distance: past_line } }
+  Progress { lap: lap - 1, distance: length + past_line }
 }

@@ -186,6 +186,12 @@ test "a distance that's barely negative has the pose of distance 0, and is still
   expect circuit.progress_at(-0.0) == Progress { lap: 0, distance: 0.0 }
 }
 
+test "curvature doesn't jump at distance 0, even after a spiral that's only a float long" {
+  circuit = smooth_circuit(through(rectangle), List.filled(4, 50.0), each(rate, 1e12))
+  expect circuit.at(-1e-20)?.curvature == 0.0
+  expect circuit.piece_at(-1e-20) == circuit.lap.pieces[15]
+}
+
 test "a far lap loses no digits of the distance into it" (far: i32) {
   circuit = fit(rectangle)
   distance = F64(far) * 600.1 + 0.5
