@@ -6,9 +6,14 @@ pub module
 import ./bend { Bend, is_in_range }
 import ./circuit
 import ./curve { is_positive }
-import ./layout { follows_plan, has_short_leg, lay_out, lay_out_lap, lists_short_legs, setbacks_of }
+import ./layout {
+  follows_plan, has_short_lap_leg, has_short_leg, lay_out, lay_out_lap, lists_short_lap_legs,
+  lists_short_legs, setbacks_of,
+}
 import ./path
-import ./polyline { Leg, is_repeated, lap_legs_of, legs_of, rounding_between, whole_turns_of }
+import ./polyline {
+  Leg, is_repeated, is_repeated_round, lap_legs_of, legs_of, rounding_between, whole_turns_of,
+}
 import ./problem
 
 pub type Point = curve.Point
@@ -110,7 +115,70 @@ pub fn smooth(points: [Point], radii: [F64], max_rate: F64) -> Path fails Proble
 // first. There's a radius for every point, so radii[0] is for points[0].
 pub fn smooth_circuit(points: [Point], radii: [F64], max_rate: F64) -> Circuit
     fails CircuitProblem {
+  claim if succeeds {
+    every piece in result.lap.pieces {
+      piece.curve.stays_within(circuit_curvature_limit(piece, radii))
+        and piece.curve.keeps_to_rate(max_rate)
+        and piece.curve.is_simple()
+    }
+  }
+
+  // Each corner has the bend that was fitted to it, and nothing else curves.
+  claim if succeeds {
+    lap_legs_of(points) returns found
+      and follows_plan(result.lap, found, fit_bends(found, radii, max_rate, first: 0))
+  }
+
+  // A refusal for want of room lists every leg that's too short, and there's at least one.
+  claim if fails :too_close(shortfalls) {
+    lap_legs_of(points) returns found
+      and are_valid_circuit_limits(points, radii, max_rate)
+      and setbacks_of(fit_bends(found, radii, max_rate, first: 0)) returns setbacks
+      and shortfalls.size > 0
+      and lists_short_lap_legs(shortfalls, found, setbacks)
+  }
+
+  // No missing length is so small that adding it to a point would be lost to rounding.
+  claim if fails :too_close(shortfalls) {
+    every shortfall in shortfalls {
+      shortfall.missing >= rounding_between(points, shortfall.from, shortfall.to)
+    }
+  }
+
+  // A leg that's too short always gets that refusal.
+  claim if lap_legs_of(points) returns found
+      and are_valid_circuit_limits(points, radii, max_rate)
+      and setbacks_of(fit_bends(found, radii, max_rate, first: 0)) returns setbacks
+      and has_short_lap_leg(found, setbacks) {
+    fails :too_close(_)
+  }
+
+  // Nothing is blamed that isn't at fault.
+  claim (fails :too_few_points) == (points.size < 3)
+  claim if fails :bad_point(at) { points.get(at) is some(point) and not point.is_finite() }
+  claim if fails :repeated_point(at) {
+    is_repeated_round(points, at)
+      and every earlier in 0..at { not is_repeated_round(points, earlier) }
+  }
+
+  claim if fails :wrong_radius_count { radii.size != points.size }
+  claim if fails :bad_radius(at) { radii.get(at) is some(radius) and not is_positive(radius) }
+  claim if fails :bad_rate { not is_positive(max_rate) }
+
+  // No fault gets through, and a point that's given twice is always refused as that, unless some
+  // point isn't finite.
+  spec are_finite = points.all(point => point.is_finite())
+  claim if succeeds { are_valid_circuit_limits(points, radii, max_rate) }
+  claim if points.size >= 3 and not are_finite { fails :bad_point(_) }
+  claim if points.size >= 3
+      and are_finite
+      and (any at in 0..points.size { is_repeated_round(points, at) }) {
+    fails :repeated_point(_)
+  }
+
   legs = lap_legs_of(points)
+  prove every leg in legs { leg.rounding == rounding_between(points, leg.from, leg.to) }
+
   if radii.size != points.size { fail :wrong_radius_count }
   if radii.find_where(radius => not is_positive(radius)) is some(at) { fail :bad_radius(at) }
   if not is_positive(max_rate) { fail :bad_rate }
@@ -158,4 +226,14 @@ pub spec fn are_valid_limits(points: [Point], radii: [F64], max_rate: F64) -> Bo
   radii.size == points.size - 2
     and is_positive(max_rate)
     and radii.all(radius => is_positive(radius))
+}
+
+// These are the same for a circuit, which has a radius for every point.
+
+pub spec fn circuit_curvature_limit(piece: Piece, radii: [F64]) -> F64 {
+  if piece.corner is some(corner) and 0 <= corner < radii.size { 1.0 / radii[corner] } else { 0.0 }
+}
+
+pub spec fn are_valid_circuit_limits(points: [Point], radii: [F64], max_rate: F64) -> Bool {
+  radii.size == points.size and is_positive(max_rate) and radii.all(radius => is_positive(radius))
 }

@@ -2,7 +2,7 @@
 import ./bend { Bend }
 import ./curve { Clothoid, Point, Pose }
 import ./path { Path, Piece }
-import ./polyline { Leg }
+import ./polyline { Leg, first_listed }
 import ./problem { CircuitProblem, Problem, Shortfall }
 
 // A missing length is overstated by this fraction of what the leg needs. Moving points apart rounds
@@ -30,6 +30,23 @@ pub fn lay_out(points: [Point], legs: [Leg], bends: [Bend]) -> Path fails Proble
 // Lays one lap of a circuit along its legs, of which the last is the first again.
 pub fn lay_out_lap(points: [Point], legs: [Leg], bends: [Bend]) -> Path fails CircuitProblem {
   proved require legs.size == bends.size + 1, bends.size > 0
+  proved require legs[bends.size].length == legs[0].length
+
+  claim if succeeds { result.length > 0.0 and result.final_curvature() == 0.0 }
+  claim if succeeds { follows_plan(result, legs, bends) }
+  claim if fails :too_close(refused) {
+    setbacks_of(bends) returns own and refused.size > 0 and lists_short_lap_legs(refused, legs, own)
+  }
+
+  claim if fails :too_close(refused) {
+    every shortfall in refused {
+      any leg in legs {
+        leg.from == shortfall.from and leg.to == shortfall.to and shortfall.missing >= leg.rounding
+      }
+    }
+  }
+
+  claim if setbacks_of(bends) returns own and has_short_lap_leg(legs, own) { fails :too_close(_) }
 
   // The first leg starts with the lap's last bend, and the last leg ends with its first.
   var setbacks = setbacks_of(bends) catch _ { fail :out_of_range }
@@ -40,7 +57,16 @@ pub fn lay_out_lap(points: [Point], legs: [Leg], bends: [Bend]) -> Path fails Ci
   first = if legs[0].from == 0 { 0 } else { 1 }
   end = first + bends.size
   shortfalls = shortfalls_of(legs[first..end], setbacks[first..end + 1])
+  spec listed = legs[first..end]
+  spec room = setbacks[first..end + 1]
+  prove identical(listed, each_once(legs))
+  prove setbacks_of(bends) returns own and identical(room, each_corner(legs, own))
   if not shortfalls.is_empty() { fail :too_close(shortfalls) }
+
+  prove not has_short_leg(listed, room)
+  prove every index in first..end {
+    identical(overlap(legs, setbacks, index), overlap(listed, room, index - first))
+  }
 
   start = legs[0].direction.dot(points[0] - points[legs[0].from])
   join(points, legs, bends, setbacks, start) catch _ { fail :out_of_range }
@@ -181,6 +207,26 @@ spec fn lists_first(count: Int, shortfalls: [Shortfall], legs: [Leg], setbacks: 
   short = range_list(0, count).filter(index => overlap(legs, setbacks, index) > 0.0)
   shortfalls.size == short.size
     and every at, index in short { reports(shortfalls[at], legs, setbacks, index) }
+}
+
+// Returns a lap's legs once each, in order of the corners that they leave.
+spec fn each_once(legs: [Leg]) -> [Leg] {
+  if legs.size < 2 { [] } else { legs[first_listed(legs)..first_listed(legs) + legs.size - 1] }
+}
+
+// Returns the setbacks at the ends of those legs, so the first is also the last.
+spec fn each_corner(legs: [Leg], setbacks: [F64]) -> [F64] {
+  if setbacks.size < 3 { return [] }
+  own = setbacks[1..setbacks.size - 1]
+  if first_listed(legs) == 0 { [own[own.size - 1]] + own } else { own + [own[0]] }
+}
+
+pub spec fn has_short_lap_leg(legs: [Leg], setbacks: [F64]) -> Bool {
+  has_short_leg(each_once(legs), each_corner(legs, setbacks))
+}
+
+pub spec fn lists_short_lap_legs(shortfalls: [Shortfall], legs: [Leg], setbacks: [F64]) -> Bool {
+  lists_short_legs(shortfalls, each_once(legs), each_corner(legs, setbacks))
 }
 
 // Whether a piece is a straight, or a part of the bend at the corner that it names.

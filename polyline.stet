@@ -57,15 +57,25 @@ pub fn legs_of(points: [Point]) -> List<Leg> fails Problem {
 // The lap ends on that leg too, so it's listed again, with the turn and the heading that it has
 // then.
 pub fn lap_legs_of(points: [Point]) -> List<Leg> fails CircuitProblem {
+  claim if succeeds { go_once_round(result, points) }
+  claim if succeeds or fails :out_of_range or fails :turns_back(_) {
+    every at in 0..points.size { not is_repeated_round(points, at) }
+  }
+
   if points.size < 3 { fail :too_few_points }
   if points.find_where(point => not point.is_finite()) is some(index) { fail :bad_point(index) }
-  if find_repeat(points.last_items(1) + points) is some(index) { fail :repeated_point(index - 1) }
+
+  closed = points.last_items(1) + points
+  prove every at in 0..points.size { is_repeated_round(points, at) == is_repeated(closed, at + 1) }
+  if find_repeat(closed) is some(index) { fail :repeated_point(index - 1) }
 
   var legs = straights_round(points) catch _ { fail :out_of_range }
 
   // A lap comes to a corner at point 0 last, but a reversal there has to be named first.
   if legs[0].from == 0 and legs[legs.size - 2].turns_back_into(legs[0]) { fail :turns_back(0) }
   for index in 1..legs.size {
+    invariant go_once_round(legs, points)
+
     legs[index] = legs[index].after(legs[index - 1]) catch _ { fail :turns_back(legs[index].from) }
   }
 
@@ -137,6 +147,8 @@ fn straights_of(points: [Point]) -> List<Leg> fails Problem {
 
 // Returns a lap's legs without their turns.
 fn straights_round(points: [Point]) -> List<Leg> fails Problem {
+  claim if succeeds { go_once_round(result, points) }
+
   corners = corners_round(points)
   stops = if corners[0] == 0 {
     corners + corners[..2]
@@ -154,27 +166,37 @@ fn straights_round(points: [Point]) -> List<Leg> fails Problem {
 
 // Returns the indexes of a circuit's corners, from the lowest to the highest.
 fn corners_round(points: [Point]) -> List<Int> fails Problem {
+  claim if succeeds {
+    result.size > 0 and every at in 1..result.size { result[at - 1] < result[at] }
+  }
+
   // A slight turn is judged by the points before it, so the search has to begin at the same point
   // wherever the list does.
   cut = points.find_min_by(point => (point.x, point.y)) else panic("a circuit has points")
-  found = straights_of(points[cut..] + points[..cut + 1]).map(leg => (cut + leg.from) % points.size)
+  ring = points[cut..] + points[..cut + 1]
+  straights = straights_of(ring)
+  found = straights.map(leg => leg.from)
+  proof every_leg_is_inside(straights, ring)
 
   // The cut may be on a straight. Once that's whole, it can take in more points at either end.
   var first = 0, last = found.size - 1
   while last - first >= 2 {
-    closing = leg_between(points, found[last], found[first])
-    if leg_between(points, found[last - 1], found[last]).runs_straight_into(closing) {
+    closing = leg_between(ring, found[last], found[first])
+    if leg_between(ring, found[last - 1], found[last]).runs_straight_into(closing) {
       last -= 1
-    } else if closing.runs_straight_into(leg_between(points, found[first], found[first + 1])) {
+    } else if closing.runs_straight_into(leg_between(ring, found[first], found[first + 1])) {
       first += 1
     } else {
       break
     }
   }
 
-  kept = found[first..last + 1]
-  lowest = kept.find_min_by(corner => corner) else panic("a circuit has corners")
-  kept[lowest..] + kept[..lowest]
+  // Counting on from the cut takes some corners past the end of the list, and those come first.
+  kept = found[first..last + 1].map(corner => cut + corner)
+  prove every at in 1..kept.size { kept[at - 1] < kept[at] }
+  prove every corner in kept { cut <= corner < cut + points.size }
+  wrap = kept.partition_point(corner => corner < points.size)
+  kept[wrap..].map(corner => corner - points.size) + kept[..wrap]
 }
 
 fn leg_between(points: [Point], from: Int, to: Int) -> Leg fails Problem {
@@ -234,6 +256,16 @@ pub spec fn is_repeated(points: [Point], at: Int) -> Bool {
   }
 }
 
+// The same for a circuit, where the point before point 0 is the last.
+pub spec fn is_repeated_round(points: [Point], at: Int) -> Bool {
+  if not (0 <= at < points.size) { return false }
+  (before, here) = (points[if at == 0 { points.size - 1 } else { at - 1 }], points[at])
+  distance = ((here.x - before.x) * zoom).hypot((here.y - before.y) * zoom)
+  here == before or any point in points {
+    distance <= max(point.x.abs(), point.y.abs()) / (1e12 / zoom)
+  }
+}
+
 // Whether a leg's length is the distance between its two points, and its rounding is theirs.
 spec fn Leg.is_measured_on(self, points: [Point]) -> Bool {
   points.get(@from) is some(from)
@@ -259,4 +291,30 @@ spec fn are_chained(legs: [Leg], points: [Point]) -> Bool {
   every index, leg in legs {
     point_after(legs, index) == leg.from < leg.to and leg.is_measured_on(points)
   }
+}
+
+// Whether legs run end to end from the one that leaves point 0 or runs through it, round to that
+// one again. Their corners only go down in number once, so they pass each point once.
+pub spec fn go_once_round(legs: [Leg], points: [Point]) -> Bool {
+  legs.size >= 2
+    and (every leg in legs { leg.is_measured_on(points) })
+    and (every index in 1..legs.size { legs[index].from == legs[index - 1].to })
+    and legs[legs.size - 1].from == legs[0].from
+    and legs[legs.size - 1].to == legs[0].to
+    and (legs[0].from == 0 or legs[0].to > 0)
+    and every index in first_listed(legs) + 1..first_listed(legs) + legs.size - 1 {
+      legs[index - 1].from < legs[index].from
+    }
+}
+
+// Returns which of a lap's legs leaves its lowest corner.
+pub spec fn first_listed(legs: [Leg]) -> Int {
+  if legs.size > 0 and legs[0].from != 0 { 1 } else { 0 }
+}
+
+proof fn every_leg_is_inside(legs: [Leg], points: [Point]) {
+  require are_chained(legs, points)
+
+  claim every leg in legs { 0 <= leg.from < points.size - 1 }
+  claim every at in 1..legs.size { legs[at - 1].from < legs[at].from }
 }

@@ -196,6 +196,7 @@ test "a far lap loses no digits of the distance into it" (far: i32) {
   circuit = fit(rectangle)
   distance = F64(far) * 600.1 + 0.5
   expect progress(circuit, distance).distance == distance.floor_mod(circuit.lap.length)
+  expect F64(progress(circuit, distance).lap) == (distance / circuit.lap.length).floor()
 }
 
 test "there's no answer past a billion laps, or for a distance that isn't finite" {
