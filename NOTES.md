@@ -23,5 +23,5 @@
 - A circuit's start line is on the leg that leaves point 0 or runs through it, at the place nearest to point 0 that's outside that leg's two bends. It belongs to the later lap, and to its first piece.
 - A lap's start line is seldom exactly a float, so the nearest one, which is the lap's number times its length, counts as on it. That moves a pose by at most half a rounding of the distance. Any other distance short of the line is on the earlier lap, even -1e-20.
 - Just short of distance 0, floats are closer together than at the end of a lap. A pose on lap -1 is that of the nearest distance into the lap that a float can hold.
-- A circuit's corners are looked for from its point with the least x, and then the least y, so where the list starts doesn't decide which slight turns count as straight.
+- A circuit's corners are looked for from its point with the least x, and then the least y. So where the list starts can only change which slight turns count as straight if the circuit visits that place twice.
 - A circuit's refusals come in the same order as a polyline's. Of several repeats or reversals, the lowest index is named. Short legs are listed by the corner that they leave, so the one that closes the circuit is last, even if it runs through point 0.

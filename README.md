@@ -35,7 +35,42 @@ Use any one unit of length. A heading is in radians from the x axis toward the y
 
 A point that the polyline runs straight through isn't a corner, and a bend may run past it. That allows for rounding, so a very slight turn among closely spaced points can count as straight. The path can then miss a point by up to about 2 × 10^-15 of the largest coordinate for each point on that straight. At map coordinates of 4,000,000 m, that's 7 nanometers a point, or 3.6 mm for a straight of 500,000 points.
 
-The polyline is open, so its first and last points aren't corners, even if they're the same point. For a closed loop, start and end at the same point in the middle of a straight.
+The polyline is open, so its first and last points aren't corners, even if they're the same point. For a closed loop, fit a circuit.
+
+## Circuits
+A circuit has no ends. Give at least three points, each once, and a radius for every one. The last point leads back to the first. It may go either way round, and cross itself.
+
+```stet
+import local/clothoid
+import vectors { vec2 }
+
+fn main() {
+  points = [vec2(0.0, 0.0), vec2(400.0, 0.0), vec2(400.0, 300.0), vec2(0.0, 300.0)]
+  circuit = clothoid.smooth_circuit(points, [50.0, 50.0, 50.0, 50.0], 0.0004)
+  Console.print("a lap is {circuit.lap.length} long, in {circuit.lap.pieces.size} pieces")
+
+  for distance in [-10.0, 0.0, 3000.0] {
+    pose = circuit.at(distance) else panic("that's within a billion laps")
+    progress = circuit.progress_at(distance) else panic("that's within a billion laps")
+    Console.print("{progress.distance} into lap {progress.lap}, heading {pose.heading}")
+  }
+}
+```
+
+| Call | What it does |
+|-|-|
+| `smooth_circuit(points, radii, max_rate)` | Returns a `Circuit`. Every point has a radius, so `radii[0]` is for `points[0]`. |
+| `circuit.lap` | Is lap 0 as a `Path`, with its `length` and its `pieces` in order from the start line. |
+| `circuit.whole_turns` | Is 1 if a lap adds a full circle to the heading, -1 if it takes one away, and 0 for a figure of eight. |
+| `circuit.at(distance)` | Returns the `Pose` on any lap. Position and curvature repeat, and the heading keeps counting. |
+| `circuit.piece_at(distance)` | Returns the piece of `circuit.lap` that a distance is on, so its `start`, `end` and headings are lap 0's. |
+| `circuit.progress_at(distance)` | Returns a `Progress`, with the `lap` that a distance is on and the `distance` into it. |
+
+The last three return none for a distance that isn't finite, or is more than a billion laps either way.
+
+Distance 0 is the start line. It's at point 0 if that's on a straight, which it splits into the first and last pieces. If point 0 is a corner, it's where that bend ends. If a bend runs past point 0, it's at that bend's end on the same leg. The heading there is from -π to π.
+
+Lap 0 starts at distance 0, and lap -1 ends there. The start line belongs to the later lap and to its first piece. `F64(n) * circuit.lap.length` is always on lap n's start line, whichever way that product rounds.
 
 ## Refusals
 `smooth` fails with a `Problem`, and never shrinks a radius to make a bend fit. Indexes are into `points`.
@@ -49,6 +84,8 @@ The polyline is open, so its first and last points aren't corners, even if they'
 | `:turns_back(i)` | The polyline reverses there. |
 | `:out_of_range` | A distance is near the largest float, or past it. |
 
+`smooth_circuit` fails with a `CircuitProblem`, which has the same cases and its own texts. It takes three points, and as many radii as points. The point before point 0 is the last, so a list that ends with its first point again gets `:repeated_point(0)`. If a circuit turns back at several points, the lowest is named. Short legs are in order of the corner that they leave, so the one that closes the circuit is last, even if it runs through point 0.
+
 A slight turn or a hairpin may need a second try after its missing length is added, because the rounding of the moved point changes its angle. That's mostly far from the origin.
 
 A point is repeated if its distance from the one before it is at most a trillionth of the polyline's largest coordinate, ignoring signs. At map coordinates of 4,000,000 m, that's 4 micrometers. It goes for a corner, a point on a straight and either end, whether or not the two radii agree. So where you join two stretches of track, give the point that they share only once.
@@ -56,7 +93,7 @@ A point is repeated if its distance from the one before it is at most a trillion
 `Clothoid` fails with `:bad_length` unless its length is positive and finite. It fails with `:out_of_range` if another number isn't finite or is near the largest float, or if its heading could pass 10^15 radians. That's judged generously, as the starting heading plus the length times the sum of the two curvatures, ignoring signs.
 
 ## What's proved
-The proofs are of floating-point arithmetic. These hold for every path that `smooth` returns.
+The proofs are of floating-point arithmetic. These hold for every path that `smooth` returns, and for the lap of every circuit, with the start line for its ends.
 - The pieces cover the length in order with no gaps. `at` returns none only for a distance that's off the path, and otherwise gives the pose at the right spot on the right piece.
 - Curvature is 0 at both ends, and each piece starts with exactly the curvature that the one before it ended with.
 - No pose has more curvature than 1 / the radius of the corner that its piece names, and a piece that names none is straight.
@@ -69,22 +106,30 @@ These depend on how far rounding can move a number, so each is proved for a rang
 - **No bend is wider than it has to be.** To within a trillionth, the bend that's fitted to a corner steers toward the turn at the full rate, and makes all of it. It either reaches that corner's own radius, or has no arc. That's for turns of at least 10^-16 radians, radii from 10^-12 to 10^12 and rates from 10^-24 to 10^12.
 - Along a spiral that has no curvature at one end, curvature is within rounding of a steady change. That's for lengths from 10^-40 to 10^20 and curvatures up to 10^20.
 
-These hold for the refusals that `smooth` gives.
-- The legs run end to end from the first point to the last, and each is as long as its points are apart.
+These hold for the refusals that `smooth` gives, and for those of `smooth_circuit`.
+- The legs run end to end from the first point to the last, or once round a circuit, and each is as long as its points are apart.
 - Given the corners and the room that each bend takes, `smooth` fails with `:too_close` exactly when a leg is too short. That lists every such leg once, in order, and no other. Each asks for what it lacks, plus at most a billionth of the length that it needs, or 8 roundings of its points' coordinates if that's more. It never asks for less than those roundings, so adding it to a point always moves it.
 - `:too_few_points`, `:wrong_radius_count`, `:bad_point`, `:repeated_point`, `:bad_radius` and `:bad_rate` are only given for an input that has that fault, at the index that they name.
-- A polyline with a repeated point always gets `:repeated_point`, for the first such point, unless a point isn't finite. Then it gets `:bad_point`. The distance and the limit are both rounded, and the proof takes `hypot` on trust.
+- A polyline with a repeated point always gets `:repeated_point`, for the first such point, unless a point isn't finite. Then it gets `:bad_point`. A circuit of fewer than three points gets `:too_few_points` first. The distance and the limit are both rounded, and the proof takes `hypot` on trust.
+
+These hold on every lap of a circuit.
+- `at`, `piece_at` and `progress_at` return none only for a distance that isn't finite, or is more than a billion laps either way.
+- A pose is one of lap 0's, with a number of laps' whole turns added to its heading, and it's no tighter than its corner's radius. Finding the right lap, and the right spot on it, is only tested.
+- Curvature is exactly 0 where a lap starts and where it ends, so it doesn't jump at the start line. The bound above on steering is for two distances along `circuit.lap`.
+- The distance into a lap is less than its length. That it's never negative is checked on every call.
 
 `Clothoid` fails with `:bad_length` exactly when the length isn't positive and finite. It accepts any other length up to 10^9, with coordinates and a heading up to 10^14 and curvatures up to 10^5.
 
 ## What's only tested
 - Positions and headings: that they match the published Fresnel integrals and a plain integration, that they agree with the curvature, and that they don't jump from the first point to the last. Pieces meet to within rounding, and not exactly.
 - Which points are corners, which are run straight through and which turn back, the angle at each corner, and the room that each bend takes.
+- Where a circuit's start line is, its whole turns, and that position and heading don't jump there on any lap.
+- That starting a circuit's list at another point gives the same bends and length, or the same short legs, and that they're those of an open polyline.
 - How far a straight can miss a point that it runs through.
 - That a bend's two spirals and its arc are each in the path exactly once.
-- That a polyline that fits is accepted. The proofs would allow a wrong `:turns_back` or `:out_of_range`, or a wrong refusal of a larger `Clothoid`.
+- That a polyline or a circuit that fits is accepted. The proofs would allow a wrong `:turns_back` or `:out_of_range`, or a wrong refusal of a larger `Clothoid`.
 - That adding the missing lengths is enough, apart from the second try above, while adding a thousandth less than a leg lacks isn't. A missing length is for the angles as they are, so moving a point in a way that changes them needs another try.
 - Numbers outside the ranges above: that a track is the same when it's scaled by up to 2^400 either way.
 - That no input causes a panic or a pose that isn't finite, and that every call ends. Some indexes and ranges are still checked at run time.
 
-Fitting takes time in proportion to the corners, and `at` is a binary search and a short integration. A million corners took under a second to fit, and about 400 MB.
+Fitting takes time in proportion to the corners, and `at` is a binary search and a short integration. A million corners took under a second to fit, and about 400 MB. A circuit of that size takes about a second and the same memory, and a far lap takes the same steps to look up as the first.
