@@ -1,5 +1,8 @@
 # Notes
 
+## Open question
+- What should happen where my spiral length is too short for my rate? Spirals of 60 into a radius of 20 would change curvature by 0.00083 a meter, so at a rate of 0.0004 they'd break rule 3. For now the rate wins: that corner alone gets the longer spirals that it would have with no spiral length, and I'm not told. The other choice is a refusal that names such corners.
+
 ## Rules that must always hold
 1. The steering never jumps: curvature is continuous along the whole path, and is zero at both ends.
 2. No bend is tighter than the radius that I gave for it.
@@ -12,8 +15,12 @@
 9. On a circuit, position, heading and curvature never jump at the start line, on any lap.
 10. Starting a circuit's list at another of its points gives the same bends and lap length, or the same short legs, apart from rounding and the very slight turns that may count as straight.
 11. Rules 1 to 8 hold all the way round a circuit, with the start line for its ends. The point before point 0 is the last.
+12. With a spiral length, each bend still makes its whole turn, and starts and ends on its two legs, on a polyline or a circuit.
 
 ## Other rules
+- If I give a spiral length, both spirals of each bend have it, unless that would break rule 3. The arc has the corner's radius and makes the rest of the turn. There's no arc if the turn is no more than the length divided by the radius.
+- Short legs, their missing lengths and a circuit's start line go by the bends that I get, including any whose spirals the rate has made longer.
+- A spiral length that isn't positive and finite is refused even if there are no corners. That comes straight after a bad rate, and before short legs.
 - A missing length is overstated by a billionth of the length that the leg needs, or by 8 roundings of its points' largest coordinate if that's more, to allow for the rounding of the moved points. Rounding can change a turn of under 20° or over 160° by more than that covers, and the leg is then refused again by a tiny length. Whether a leg fits is decided with no margin.
 - Bends may touch, with no straight between them, and a bend may start on the first point or end on the last.
 - A point counts as being on a straight line if it's off it by no more than a few roundings of the coordinates there. That's 8 near an end of the line and 4 at its middle, where a rounding is 2^-52 of the largest coordinate of the line's ends. Its radius isn't used, but still has to be valid.
