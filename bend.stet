@@ -54,6 +54,25 @@ pub fn Bend.fit(turn: F64, radius: F64, max_rate: F64) -> Bend {
   Bend { turn, peak: if turn < 0.0 { -peak } else { peak }, spiral_length, arc_length }
 }
 
+// Returns the bend that turns by an angle with spirals of a given length. If those would change
+// curvature faster than the rate allows, it's the tightest bend instead, whose spirals are longer.
+pub fn Bend.fit_to_length(turn: F64, radius: F64, max_rate: F64, spiral_length: F64) -> Bend {
+  proved require is_positive(radius), is_positive(max_rate), turn.is_finite()
+  proved require is_positive(spiral_length)
+
+  claim result.peak.abs() <= 1.0 / radius
+  claim every curve: Clothoid {
+    if result.includes(curve) { curve.keeps_to_rate(max_rate) }
+  }
+
+  angle = turn.abs()
+  peak = min(1.0 / radius, angle / spiral_length)
+  if peak > max_rate * spiral_length { return Bend.fit(turn, radius, max_rate) }
+
+  arc_length = if angle > spiral_length / radius { angle * radius - spiral_length } else { 0.0 }
+  Bend { turn, peak: if turn < 0.0 { -peak } else { peak }, spiral_length, arc_length }
+}
+
 // Returns how far before the corner the bend starts, which is also how far after it the bend ends.
 pub fn Bend.setback(self) -> F64 fails CurveProblem {
   var middle = @entry(Point { x: 0.0, y: 0.0 }, 0.0).end()

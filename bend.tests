@@ -25,8 +25,7 @@ test "the arc appears just past the turn that the two spirals make" {
   expect Bend.fit(0.2501, 2.0, 1.0).arc_length.is_near(0.0002, 1e-15)
 }
 
-fn expect_joins_its_legs(turn: F64, radius: F64, max_rate: F64) {
-  bend = Bend.fit(turn, radius, max_rate)
+fn expect_joins_its_legs(bend: Bend, turn: F64) {
   setback = bend.setback()
   end = (bend.curves(vec2(-setback, 0.0), 0.0).last() else panic("a bend has curves")).end()
   expect (end.position - direction(turn).scale(setback)).length() <= 1e-14 * setback
@@ -35,15 +34,58 @@ fn expect_joins_its_legs(turn: F64, radius: F64, max_rate: F64) {
 
 test "a bend leaves one leg and joins the other" {
   turn = each(1e-12, 1e-3, 0.5, 1.0, 2.0, 3.0, 3.14) * each(1.0, -1.0)
-  expect_joins_its_legs(turn, each(1e-6, 1.0, 300.0, 1e9), each(1e-9, 1e-3, 1.0, 1e12))
+  bend = Bend.fit(turn, each(1e-6, 1.0, 300.0, 1e9), each(1e-9, 1e-3, 1.0, 1e12))
+  expect_joins_its_legs(bend, turn)
 }
 
 test "a bend joins its legs when it only just has an arc, or only just has none" {
   turn = 0.25 + each(1.0, -1.0) * 0.1.powi(each(2..=17))
-  expect_joins_its_legs(turn, 2.0, 1.0)
+  expect_joins_its_legs(Bend.fit(turn, 2.0, 1.0), turn)
+  expect_joins_its_legs(Bend.fit_to_length(turn, 240.0, 1.0, 60.0), turn)
 }
 
 test "a spiral that's too short for a float still has a length" {
   bend = Bend.fit(1.0, 1e200, 1e200)
   expect bend.spiral_length > 0.0 and bend.peak == 1e-200
+}
+
+test "spirals of a given length leave the rest of the turn to the arc" {
+  side = each(1.0, -1.0)
+  expect Bend.fit_to_length(1.5 * side, 1000.0, 0.0004, 60.0)
+    == Bend { turn: 1.5 * side, peak: 0.001 * side, spiral_length: 60.0, arc_length: 1440.0 }
+}
+
+test "spirals of a given length meet at the curvature that just makes a slight turn" {
+  expect Bend.fit_to_length(-0.125, 100.0, 0.0004, 64.0)
+    == Bend { turn: -0.125, peak: -1.0 / 512.0, spiral_length: 64.0, arc_length: 0.0 }
+}
+
+test "a turn of just the length divided by the radius has no arc, however that rounds" {
+  radius = F64(each(20..200))
+  expect Bend.fit_to_length(60.0 / radius, radius, 1.0, 60.0).arc_length == 0.0
+  expect Bend.fit_to_length(60.001 / radius, radius, 1.0, 60.0).arc_length.is_near(0.001, 1e-13)
+}
+
+test "spirals that would be too short for the rate are lengthened, with an arc or without" {
+  (turn, radius, length) = each((3.0, 40.0, 62.5), (1.69, 10.0, 65.0))
+  bend = Bend.fit_to_length(turn, radius, 0.0004, 60.0)
+  expect bend == Bend.fit(turn, radius, 0.0004) and bend.spiral_length.is_near(length, 1e-13)
+}
+
+test "a slight turn keeps the given length, even if its radius would need longer spirals" {
+  expect Bend.fit_to_length(1.43, 10.0, 0.0004, 60.0).spiral_length == 60.0
+}
+
+test "a rate that only just allows the given length gives it, to within rounding" {
+  radius = F64(each(40..200))
+  (turn, max_rate) = each((3.0, 1.0 / (radius * 60.0)), (1.0 / radius, 1.0 / (radius * 3600.0)))
+  bend = Bend.fit_to_length(turn, radius, max_rate, 60.0)
+  expect bend.spiral_length.is_near(60.0, 3e-14)
+  expect bend.peak <= max_rate * bend.spiral_length
+}
+
+test "a bend with spirals of a given length leaves one leg and joins the other" {
+  turn = each(1e-12, 1e-3, 0.5, 1.0, 2.0, 3.0, 3.14) * each(1.0, -1.0)
+  (radius, max_rate) = (each(1e-6, 1.0, 300.0, 1e9), each(1e-9, 1e-3, 1e12))
+  expect_joins_its_legs(Bend.fit_to_length(turn, radius, max_rate, each(1e-6, 60.0, 1e9)), turn)
 }
