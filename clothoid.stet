@@ -32,7 +32,10 @@ pub type Shortfall = problem.Shortfall
 // Returns a path from the first point to the last, with a spiral, an arc and a second spiral in
 // each corner. There's a radius for each point but those two, so radii[0] is for points[1].
 // max_rate is the most that curvature may change in one unit of distance.
-pub fn smooth(points: [Point], radii: [F64], max_rate: F64) -> Path fails Problem {
+// If there's a spiral_length, every spiral has it, except at a corner where that would break
+// max_rate. That corner gets the longer spirals that it would have without one.
+pub fn smooth(points: [Point], radii: [F64], max_rate: F64, spiral_length: F64? = none) -> Path
+    fails Problem {
   claim if succeeds { result.length > 0.0 and result.final_curvature() == 0.0 }
   claim if succeeds {
     every piece in result.pieces {
@@ -44,14 +47,16 @@ pub fn smooth(points: [Point], radii: [F64], max_rate: F64) -> Path fails Proble
 
   // Each corner has the bend that was fitted to it, and nothing else curves.
   claim if succeeds {
-    legs_of(points) returns found and follows_plan(result, found, fit_bends(found, radii, max_rate))
+    legs_of(points) returns found
+      and follows_plan(result, found, fit_bends(found, radii, max_rate, spiral_length))
   }
 
   // A refusal for want of room lists every leg that's too short, and there's at least one.
   claim if fails :too_close(shortfalls) {
     legs_of(points) returns found
       and are_valid_limits(points, radii, max_rate)
-      and setbacks_of(fit_bends(found, radii, max_rate)) returns setbacks
+      and is_valid_spiral_length(spiral_length)
+      and setbacks_of(fit_bends(found, radii, max_rate, spiral_length)) returns setbacks
       and shortfalls.size > 0
       and lists_short_legs(shortfalls, found, setbacks)
   }
@@ -66,7 +71,8 @@ pub fn smooth(points: [Point], radii: [F64], max_rate: F64) -> Path fails Proble
   // A leg that's too short always gets that refusal.
   claim if legs_of(points) returns found
       and are_valid_limits(points, radii, max_rate)
-      and setbacks_of(fit_bends(found, radii, max_rate)) returns setbacks
+      and is_valid_spiral_length(spiral_length)
+      and setbacks_of(fit_bends(found, radii, max_rate, spiral_length)) returns setbacks
       and has_short_leg(found, setbacks) {
     fails :too_close(_)
   }
@@ -85,8 +91,15 @@ pub fn smooth(points: [Point], radii: [F64], max_rate: F64) -> Path fails Proble
 
   claim if fails :bad_rate { not is_positive(max_rate) }
 
+  // A bad spiral length is refused straight after a bad rate, whether or not there are corners.
+  claim (fails :bad_spiral_length)
+    == (legs_of(points) returns _
+      and are_valid_limits(points, radii, max_rate)
+      and not is_valid_spiral_length(spiral_length))
+
   // No fault gets through, and a bad point doesn't pass for a distance that's too large.
   claim if succeeds { are_valid_limits(points, radii, max_rate) }
+  claim if succeeds { is_valid_spiral_length(spiral_length) }
   claim if succeeds or fails :out_of_range {
     points.all(point => point.is_finite())
       and every at in 1..points.size { points[at] != points[at - 1] }
@@ -107,8 +120,9 @@ pub fn smooth(points: [Point], radii: [F64], max_rate: F64) -> Path fails Proble
   if radii.size != points.size - 2 { fail :wrong_radius_count }
   if radii.find_where(radius => not is_positive(radius)) is some(at) { fail :bad_radius(at + 1) }
   if not is_positive(max_rate) { fail :bad_rate }
+  if spiral_length is some(length) and not is_positive(length) { fail :bad_spiral_length }
 
-  lay_out(points, legs, fit_bends(legs, radii, max_rate))
+  lay_out(points, legs, fit_bends(legs, radii, max_rate, spiral_length))
 }
 
 // Returns a closed circuit through at least three points, of which the last leads back to the
@@ -126,14 +140,14 @@ pub fn smooth_circuit(points: [Point], radii: [F64], max_rate: F64) -> Circuit
   // Each corner has the bend that was fitted to it, and nothing else curves.
   claim if succeeds {
     lap_legs_of(points) returns found
-      and follows_plan(result.lap, found, fit_bends(found, radii, max_rate, first: 0))
+      and follows_plan(result.lap, found, fit_bends(found, radii, max_rate, none, first: 0))
   }
 
   // A refusal for want of room lists every leg that's too short, and there's at least one.
   claim if fails :too_close(shortfalls) {
     lap_legs_of(points) returns found
       and are_valid_circuit_limits(points, radii, max_rate)
-      and setbacks_of(fit_bends(found, radii, max_rate, first: 0)) returns setbacks
+      and setbacks_of(fit_bends(found, radii, max_rate, none, first: 0)) returns setbacks
       and shortfalls.size > 0
       and lists_short_lap_legs(shortfalls, found, setbacks)
   }
@@ -148,7 +162,7 @@ pub fn smooth_circuit(points: [Point], radii: [F64], max_rate: F64) -> Circuit
   // A leg that's too short always gets that refusal.
   claim if lap_legs_of(points) returns found
       and are_valid_circuit_limits(points, radii, max_rate)
-      and setbacks_of(fit_bends(found, radii, max_rate, first: 0)) returns setbacks
+      and setbacks_of(fit_bends(found, radii, max_rate, none, first: 0)) returns setbacks
       and has_short_lap_leg(found, setbacks) {
     fails :too_close(_)
   }
@@ -183,21 +197,31 @@ pub fn smooth_circuit(points: [Point], radii: [F64], max_rate: F64) -> Circuit
   if radii.find_where(radius => not is_positive(radius)) is some(at) { fail :bad_radius(at) }
   if not is_positive(max_rate) { fail :bad_rate }
 
-  lap = lay_out_lap(points, legs, fit_bends(legs, radii, max_rate, first: 0))
+  lap = lay_out_lap(points, legs, fit_bends(legs, radii, max_rate, none, first: 0))
   Circuit.of(lap, whole_turns_of(legs))
 }
 
 // Returns the bend that leads into each leg but the first. radii[0] is for the point `first`.
-fn fit_bends(legs: [Leg], radii: [F64], max_rate: F64, first: Int = 1) -> List<Bend> {
+fn fit_bends(
+  legs: [Leg],
+  radii: [F64],
+  max_rate: F64,
+  spiral_length: F64?,
+  first: Int = 1,
+) -> List<Bend> {
   proved require legs.size > 0, is_positive(max_rate), radii.all(radius => is_positive(radius))
   proved require every index in 1..legs.size { 0 <= legs[index].from - first < radii.size }
+  proved require is_valid_spiral_length(spiral_length)
 
-  // Each bend is as tight as its own corner's radius allows, whatever the other radii are.
+  // With no spiral length, each bend is as tight as its own corner's radius allows, whatever the
+  // other radii are.
   claim result.size == legs.size - 1
   claim every index, bend in result {
     spec leg = legs[index + 1]
     spec radius = radii[leg.from - first]
-    if is_in_range(leg.turn, radius, max_rate) { bend.is_tightest(leg.turn, radius, max_rate) }
+    if spiral_length is none and is_in_range(leg.turn, radius, max_rate) {
+      bend.is_tightest(leg.turn, radius, max_rate)
+    }
   }
 
   claim every index, bend in result {
@@ -206,7 +230,11 @@ fn fit_bends(legs: [Leg], radii: [F64], max_rate: F64, first: Int = 1) -> List<B
     }
   }
 
-  legs[1..].map(leg => Bend.fit(leg.turn, radii[leg.from - first], max_rate))
+  legs[1..].map(leg => {
+    radius = radii[leg.from - first]
+    length = spiral_length else return Bend.fit(leg.turn, radius, max_rate)
+    Bend.fit_to_length(leg.turn, radius, max_rate, length)
+  })
 }
 
 // Returns the most curvature that a piece may have, which is none at all outside a bend.
@@ -226,6 +254,10 @@ pub spec fn are_valid_limits(points: [Point], radii: [F64], max_rate: F64) -> Bo
   radii.size == points.size - 2
     and is_positive(max_rate)
     and radii.all(radius => is_positive(radius))
+}
+
+pub spec fn is_valid_spiral_length(spiral_length: F64?) -> Bool {
+  if spiral_length is some(length) { is_positive(length) } else { true }
 }
 
 // These are the same for a circuit, which has a radius for every point.

@@ -9,6 +9,7 @@ pub type Problem =
   | wrong_radius_count
   | bad_radius(Int)
   | bad_rate
+  | bad_spiral_length
   | out_of_range
 
 // A circuit has the same problems, but its limits are different and so are its texts.
@@ -38,6 +39,7 @@ Problem is Shown {
       :wrong_radius_count => "there must be one radius for each point but the first and the last"
       :bad_radius(index) => "the radius at point {index} must be positive and finite"
       :bad_rate => "the limit on how fast curvature changes must be positive and finite"
+      :bad_spiral_length => "the spiral length must be positive and finite"
       :out_of_range => "a distance is too large for a float"
     }
   }

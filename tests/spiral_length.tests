@@ -1,0 +1,103 @@
+// Fits the tracks with a given spiral length whose answers are known, through what a user can call.
+import clothoid { Path, Point, Pose, Problem, Shape, smooth }
+import vectors { vec2 }
+
+const rate = 0.0004
+const right_angle = [(0.0, 0.0), (400.0, 0.0), (400.0, 300.0)]
+const cramped = [(0.0, 0.0), (50.0, 0.0), (450.0, 40.0)]
+const straight = [(0.0, 0.0), (10.0, 0.0), (30.0, 0.0)]
+
+fn through(pairs: [(F64, F64)]) -> List<Point> { pairs.map(((x, y)) => vec2(x, y)) }
+
+fn shapes(track: Path) -> List<Shape> { track.pieces.map(piece => piece.shape()) }
+
+fn lengths(track: Path, shape: Shape) -> List<F64> {
+  track.pieces.filter(piece => piece.shape() == shape).map(piece => piece.curve.length)
+}
+
+fn is_about(number: F64, rounded: F64) -> Bool { number.is_near(rounded, 5e-7) }
+
+fn to_six_places(numbers: [F64]) -> List<Text> { numbers.map(number => number.to_fixed(6)) }
+
+fn expect_pose(found: Pose?, x: F64, y: F64, heading: F64, curvature: F64) {
+  pose = found else panic("there's a pose")
+  expect is_about(pose.position.x, x) and is_about(pose.position.y, y)
+  expect is_about(pose.heading, heading) and is_about(pose.curvature, curvature)
+}
+
+test "both spirals have the given length, and the arc makes the rest of the turn" {
+  track = smooth(through(right_angle), [50.0], rate, spiral_length: 60.0)
+  expect is_about(track.length, 673.329215)
+  expect shapes(track) == [:straight, :spiral, :arc, :spiral, :straight]
+  expect to_six_places(track.pieces.map(piece => piece.curve.length))
+    == ["317.394700", "60.000000", "18.539816", "60.000000", "217.394700"]
+  expect_pose(track.at(350.0), 349.897787, 1.921401, 0.177184, 0.010868)
+
+  expect is_about(smooth(through(right_angle), [50.0], rate).length, 674.823940)
+}
+
+test "a wide bend and a tight one get the same spirals" {
+  points = through([(0.0, 0.0), (2000.0, 0.0), (2000.0, -2000.0), (2400.0, -2000.0)])
+  track = smooth(points, [1000.0, 100.0], rate, spiral_length: 60.0)
+  expect is_about(track.length, 3924.766944)
+  expect lengths(track, :spiral) == [60.0, 60.0, 60.0, 60.0]
+  expect to_six_places(lengths(track, :arc)) == ["1510.796327", "97.079633"]
+
+  arcs = track.pieces.filter(piece => piece.shape() == :arc)
+  expect arcs.map(arc => arc.curve.end_curvature) == [-0.001, 0.01]
+}
+
+test "a slight turn has no arc, and its spirals still have the given length" {
+  points = through([(0.0, 0.0), (400.0, 0.0), (800.0, 40.0)])
+  track = smooth(points, [100.0], rate, spiral_length: 60.0)
+  expect is_about(track.length, 801.925420)
+  expect shapes(track) == [:straight, :spiral, :spiral, :straight]
+  expect lengths(track, :spiral) == [60.0, 60.0]
+
+  middle = track.pieces[2].start
+  expect is_about(middle, 399.965198)
+  expect_pose(track.at(middle), 399.950298, 0.996510, 0.1.atan() / 2.0, 0.001661)
+}
+
+test "a leg can be too short for the given spirals" {
+  expect smooth(through(cramped), [100.0], rate) succeeds
+
+  // The leg lacks 10.03480249, so the margin that's added for rounding reaches the sixth place.
+  margin = 60.034802 * 1e-9
+  expect smooth(through(cramped), [100.0], rate, spiral_length: 60.0) fails :too_close([shortfall])
+    and (shortfall.from, shortfall.to) == (0, 1)
+    and is_about(shortfall.missing - margin, 10.034802)
+}
+
+test "a point that's run straight through still has no bend" {
+  track = smooth(through(straight), [50.0], rate, spiral_length: 60.0)
+  expect shapes(track) == [:straight] and track.length == 30.0
+}
+
+test "only a corner that's too tight for the rate gets longer spirals" {
+  points = through([(0.0, 0.0), (2000.0, 0.0), (2000.0, -2000.0), (2400.0, -2000.0)])
+  track = smooth(points, [1000.0, 40.0], rate, spiral_length: 60.0)
+  expect lengths(track, :spiral) == [60.0, 60.0, 62.5, 62.5]
+}
+
+test "a spiral length that's too short for every corner changes nothing" {
+  points = through(right_angle)
+  expect smooth(points, [50.0], rate, spiral_length: each(49.9, 1.0, 5e-324)).pieces
+    == smooth(points, [50.0], rate).pieces
+}
+
+test "a bad spiral length is refused after a bad rate, and before short legs" {
+  (pairs, radius) = each((right_angle, 50.0), (cramped, 100.0), (cramped, 1e4), (straight, 50.0))
+  bad = each(0.0, -60.0, F64.infinity(), F64.nan())
+  expect smooth(through(pairs), [radius], rate, spiral_length: bad) fails :bad_spiral_length
+  expect smooth(through(pairs[..2]), [], rate, spiral_length: bad) fails :bad_spiral_length
+  expect smooth(through(pairs), [radius], 0.0, spiral_length: bad) fails :bad_rate
+}
+
+test "a spiral length that's near the largest float is out of range" {
+  expect smooth(through(right_angle), [50.0], rate, spiral_length: 1.7e308) fails :out_of_range
+}
+
+test "the refusal says what's wrong with the spiral length" {
+  expect Problem.bad_spiral_length.text() == "the spiral length must be positive and finite"
+}
