@@ -126,9 +126,14 @@ pub fn smooth(points: [Point], radii: [F64], max_rate: F64, spiral_length: F64? 
 }
 
 // Returns a closed circuit through at least three points, of which the last leads back to the
-// first. There's a radius for every point, so radii[0] is for points[0].
-pub fn smooth_circuit(points: [Point], radii: [F64], max_rate: F64) -> Circuit
-    fails CircuitProblem {
+// first. There's a radius for every point, so radii[0] is for points[0]. max_rate and spiral_length
+// are as for `smooth`.
+pub fn smooth_circuit(
+  points: [Point],
+  radii: [F64],
+  max_rate: F64,
+  spiral_length: F64? = none,
+) -> Circuit fails CircuitProblem {
   claim if succeeds {
     every piece in result.lap.pieces {
       piece.curve.stays_within(circuit_curvature_limit(piece, radii))
@@ -140,14 +145,19 @@ pub fn smooth_circuit(points: [Point], radii: [F64], max_rate: F64) -> Circuit
   // Each corner has the bend that was fitted to it, and nothing else curves.
   claim if succeeds {
     lap_legs_of(points) returns found
-      and follows_plan(result.lap, found, fit_bends(found, radii, max_rate, none, first: 0))
+      and follows_plan(
+        result.lap,
+        found,
+        fit_bends(found, radii, max_rate, spiral_length, first: 0),
+      )
   }
 
   // A refusal for want of room lists every leg that's too short, and there's at least one.
   claim if fails :too_close(shortfalls) {
     lap_legs_of(points) returns found
       and are_valid_circuit_limits(points, radii, max_rate)
-      and setbacks_of(fit_bends(found, radii, max_rate, none, first: 0)) returns setbacks
+      and is_valid_spiral_length(spiral_length)
+      and setbacks_of(fit_bends(found, radii, max_rate, spiral_length, first: 0)) returns setbacks
       and shortfalls.size > 0
       and lists_short_lap_legs(shortfalls, found, setbacks)
   }
@@ -162,7 +172,8 @@ pub fn smooth_circuit(points: [Point], radii: [F64], max_rate: F64) -> Circuit
   // A leg that's too short always gets that refusal.
   claim if lap_legs_of(points) returns found
       and are_valid_circuit_limits(points, radii, max_rate)
-      and setbacks_of(fit_bends(found, radii, max_rate, none, first: 0)) returns setbacks
+      and is_valid_spiral_length(spiral_length)
+      and setbacks_of(fit_bends(found, radii, max_rate, spiral_length, first: 0)) returns setbacks
       and has_short_lap_leg(found, setbacks) {
     fails :too_close(_)
   }
@@ -179,10 +190,17 @@ pub fn smooth_circuit(points: [Point], radii: [F64], max_rate: F64) -> Circuit
   claim if fails :bad_radius(at) { radii.get(at) is some(radius) and not is_positive(radius) }
   claim if fails :bad_rate { not is_positive(max_rate) }
 
+  // A bad spiral length is refused straight after a bad rate.
+  claim (fails :bad_spiral_length)
+    == (lap_legs_of(points) returns _
+      and are_valid_circuit_limits(points, radii, max_rate)
+      and not is_valid_spiral_length(spiral_length))
+
   // No fault gets through, and a point that's given twice is always refused as that, unless some
   // point isn't finite.
   spec are_finite = points.all(point => point.is_finite())
   claim if succeeds { are_valid_circuit_limits(points, radii, max_rate) }
+  claim if succeeds { is_valid_spiral_length(spiral_length) }
   claim if points.size >= 3 and not are_finite { fails :bad_point(_) }
   claim if points.size >= 3
       and are_finite
@@ -196,8 +214,9 @@ pub fn smooth_circuit(points: [Point], radii: [F64], max_rate: F64) -> Circuit
   if radii.size != points.size { fail :wrong_radius_count }
   if radii.find_where(radius => not is_positive(radius)) is some(at) { fail :bad_radius(at) }
   if not is_positive(max_rate) { fail :bad_rate }
+  if spiral_length is some(length) and not is_positive(length) { fail :bad_spiral_length }
 
-  lap = lay_out_lap(points, legs, fit_bends(legs, radii, max_rate, none, first: 0))
+  lap = lay_out_lap(points, legs, fit_bends(legs, radii, max_rate, spiral_length, first: 0))
   Circuit.of(lap, whole_turns_of(legs))
 }
 

@@ -22,6 +22,7 @@ pub type CircuitProblem =
   | wrong_radius_count
   | bad_radius(Int)
   | bad_rate
+  | bad_spiral_length
   | out_of_range
 
 // Two points that are too close for the bends between them, and how much farther apart they'd have
@@ -57,6 +58,7 @@ CircuitProblem is Shown {
       :repeated_point(index) => Problem.repeated_point(index).text()
       :bad_radius(index) => Problem.bad_radius(index).text()
       :bad_rate => Problem.bad_rate.text()
+      :bad_spiral_length => Problem.bad_spiral_length.text()
       :out_of_range => Problem.out_of_range.text()
     }
   }

@@ -17,5 +17,6 @@ test "a circuit's other refusals read as a polyline's do" {
   expect CircuitProblem.bad_point(0).text() == "point 0 isn't finite"
   expect CircuitProblem.bad_radius(0).text() == "the radius at point 0 must be positive and finite"
   expect CircuitProblem.bad_rate.text() == Problem.bad_rate.text()
+  expect CircuitProblem.bad_spiral_length.text() == Problem.bad_spiral_length.text()
   expect CircuitProblem.out_of_range.text() == Problem.out_of_range.text()
 }

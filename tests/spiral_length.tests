@@ -1,11 +1,13 @@
 // Fits the tracks with a given spiral length whose answers are known, through what a user can call.
-import clothoid { Path, Point, Pose, Problem, Shape, smooth }
+import clothoid { Circuit, Path, Piece, Point, Pose, Problem, Shape, smooth, smooth_circuit }
 import vectors { vec2 }
 
 const rate = 0.0004
 const right_angle = [(0.0, 0.0), (400.0, 0.0), (400.0, 300.0)]
 const cramped = [(0.0, 0.0), (50.0, 0.0), (450.0, 40.0)]
 const straight = [(0.0, 0.0), (10.0, 0.0), (30.0, 0.0)]
+const rectangle = [(0.0, 0.0), (400.0, 0.0), (400.0, 300.0), (0.0, 300.0)]
+const narrow = [(0.0, 0.0), (400.0, 0.0), (400.0, 160.0), (0.0, 160.0)]
 
 fn through(pairs: [(F64, F64)]) -> List<Point> { pairs.map(((x, y)) => vec2(x, y)) }
 
@@ -100,4 +102,50 @@ test "a spiral length that's near the largest float is out of range" {
 
 test "the refusal says what's wrong with the spiral length" {
   expect Problem.bad_spiral_length.text() == "the spiral length must be positive and finite"
+}
+
+fn circuit_of(pairs: [(F64, F64)], spiral_length: F64?) -> Circuit {
+  smooth_circuit(through(pairs), List.filled(pairs.size, 50.0), rate, spiral_length)
+}
+
+test "a circuit's spirals have the given length, and its lap starts where one ends" {
+  circuit = circuit_of(rectangle, 60.0)
+  expect is_about(circuit.lap.length, 1293.316862) and circuit.lap.pieces.size == 16
+  expect lengths(circuit.lap, :spiral) == List.filled(8, 60.0)
+  expect_pose(circuit.at(0.0), 82.605300, 0.0, 0.0, 0.0)
+  expect_pose(circuit.at(-10.0), 72.605578, 0.055554, -0.016667, 0.003333)
+}
+
+test "longer spirals can run past point 0, and move the start line" {
+  pairs = [(80.0, 0.0)] + rectangle[1..] + rectangle[..1]
+  circuit = circuit_of(pairs, 60.0)
+  expect circuit.lap.pieces == circuit_of(rectangle, 60.0).lap.pieces.map(piece => {
+    Piece { ..piece, corner: if piece.corner == 0 { 4 } else { piece.corner } }
+  })
+
+  expect is_about(circuit.lap.length, 1293.316862)
+  expect_pose(circuit.at(0.0), 82.605300, 0.0, 0.0, 0.0)
+
+  without = circuit_of(pairs, none)
+  expect without.lap.pieces.size == 17
+  expect_pose(without.at(0.0), 80.0, 0.0, 0.0, 0.0)
+}
+
+test "a circuit's legs can be too short for the given spirals" {
+  expect circuit_of(narrow, none) succeeds
+  expect circuit_of(narrow, 60.0) fails :too_close(shortfalls)
+    and shortfalls.map(shortfall => (shortfall.from, shortfall.to)) == [(1, 2), (3, 0)]
+    and shortfalls.all(shortfall => is_about(shortfall.missing, 5.210601))
+}
+
+test "a circuit's corner that's too tight for the rate gets longer spirals too" {
+  lap = smooth_circuit(through(rectangle), [40.0, 50.0, 50.0, 50.0], rate, spiral_length: 60.0).lap
+  expect lengths(lap, :spiral) == List.filled(6, 60.0) + [62.5, 62.5]
+}
+
+test "a circuit's bad spiral length is refused after a bad rate, and before short legs" {
+  (points, radii) = (through(each(rectangle, narrow)), List.filled(4, each(50.0, 500.0)))
+  bad = each(0.0, -60.0, F64.infinity(), F64.nan())
+  expect smooth_circuit(points, radii, rate, spiral_length: bad) fails :bad_spiral_length
+  expect smooth_circuit(points, radii, 0.0, spiral_length: bad) fails :bad_rate
 }
