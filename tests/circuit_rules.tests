@@ -6,19 +6,27 @@ import vectors { vec2 }
 // A place on a small grid, where straights, crossings and reversals are common.
 data Cell { x: Int where 0 <= it <= 6, y: Int where 0 <= it <= 6, radius: u8 }
 
-data Plan { points: List<Point>, radii: List<F64>, max_rate: F64 }
+data Plan { points: List<Point>, radii: List<F64>, max_rate: F64, spiral_length: F64? = none }
+
+// This length is too short for the rate at the tighter corners.
+const spiral_lengths: List<F64?> = [none, 12.0]
 
 // Slants the grid, so that its straights are only straight to within rounding.
-fn plan_of(cells: [Cell], spacing: F64, slant: i8) -> Plan {
+fn plan_of(cells: [Cell], spacing: F64, slant: i8, spiral_length: F64? = none) -> Plan {
   across = vec2(F64(slant).cos(), F64(slant).sin()).scale(spacing)
   points: List<Point> = cells.map(cell => vec2(F64(cell.x - 2), F64(cell.y + 1)).rotate(across))
-  Plan { points, radii: cells.map(cell => F64(cell.radius) / 8.0 + 0.3), max_rate: 0.01 }
+  Plan {
+    points,
+    radii: cells.map(cell => F64(cell.radius) / 8.0 + 0.3),
+    max_rate: 0.01,
+    spiral_length,
+  }
 }
 
 // Even the sharpest turns on the grid have room at this spacing.
 const roomy = 10_000.0
 
-fn Plan.fit(self) -> Circuit { smooth_circuit(@points, @radii, @max_rate) }
+fn Plan.fit(self) -> Circuit { smooth_circuit(@points, @radii, @max_rate, @spiral_length) }
 
 fn Plan.started_at(self, at: Int) -> Plan {
   Plan { ..self, points: @points[at..] + @points[..at], radii: @radii[at..] + @radii[..at] }
@@ -103,9 +111,10 @@ fn expect_same_bend(bend: [Piece], other: [Piece]) {
 }
 
 test "each corner gets the bend that it would in an open polyline" (cells: List<Cell>, slant: i8) {
-  plan = plan_of(mended(cells), roomy, slant)
+  plan = plan_of(mended(cells), roomy, slant, each(spiral_lengths))
   radii = plan.radii + plan.radii + plan.radii
-  thrice = smooth(plan.points + plan.points + plan.points, radii[1..radii.size - 1], plan.max_rate)
+  points = plan.points + plan.points + plan.points
+  thrice = smooth(points, radii[1..radii.size - 1], plan.max_rate, plan.spiral_length)
   lap = plan.fit().lap
   for at in 0..plan.points.size {
     expect_same_bend(bend_at(lap.pieces, at), bend_at(thrice.pieces, plan.points.size + at))
@@ -113,10 +122,15 @@ test "each corner gets the bend that it would in an open polyline" (cells: List<
 }
 
 test "the short legs are those of an open polyline's middle lap" (cells: List<Cell>, slant: i8) {
-  plan = plan_of(mended(cells), each(5.0, 30.0), slant)
+  plan = plan_of(mended(cells), each(5.0, 30.0), slant, each(spiral_lengths))
   (size, radii) = (plan.points.size, plan.radii + plan.radii + plan.radii + plan.radii)
   points = plan.points + plan.points + plan.points + plan.points
-  _ = smooth(points, radii[1..radii.size - 1], plan.max_rate) catch :too_close(shortfalls) {
+  _ = smooth(
+    points,
+    radii[1..radii.size - 1],
+    plan.max_rate,
+    plan.spiral_length,
+  ) catch :too_close(shortfalls) {
     middle = shortfalls.filter(shortfall => shortfall.from / size == 1)
     expect plan.shortfalls()
       == middle.map(leg => Shortfall { ..leg, from: leg.from % size, to: leg.to % size })
@@ -131,7 +145,7 @@ test "starting the list at another point changes no bend, length or short leg" (
   slant: i8,
   pick: u8,
 ) {
-  plan = plan_of(mended(cells), each(30.0, 100.0, roomy), slant)
+  plan = plan_of(mended(cells), each(30.0, 100.0, roomy), slant, each(spiral_lengths))
   size = plan.points.size
   start = Int(pick) % size
   moved = plan.started_at(start)
@@ -164,7 +178,7 @@ test "the start line is as near to point 0 as its leg's bends allow" (
   cells: List<Cell>,
   slant: i8,
 ) {
-  var plan = plan_of(mended(cells), roomy, slant)
+  var plan = plan_of(mended(cells), roomy, slant, each(spiral_lengths))
   if each(false, true) {
     plan = plan.started_on_leg(each(1e-6, 1e-4, 0.4, 0.9999, 0.999_999))
   }
@@ -190,7 +204,7 @@ test "a pose never jumps, at the start line or any other join, on any lap" (
   cells: List<Cell>,
   slant: i8,
 ) {
-  var plan = plan_of(mended(cells), roomy, slant)
+  var plan = plan_of(mended(cells), roomy, slant, each(spiral_lengths))
   if each(false, true) { plan = plan.started_on_leg(each(1e-6, 0.4, 0.999_999)) }
   circuit = plan.fit()
   line = each(0.0, 1.0, -1.0, 3.0, -777.0, 999_999_998.0) * circuit.lap.length
@@ -229,9 +243,15 @@ test "any numbers give a refusal or a closed circuit" (
   points: List<Point>,
   radius: F64,
   rate: F64,
+  length: F64,
 ) {
   radii = List.filled(points.size, radius.abs())
-  expect_refused_or_closed(Plan { points, radii, max_rate: rate.abs() })
+  expect_refused_or_closed(Plan {
+    points,
+    radii,
+    max_rate: rate.abs(),
+    spiral_length: each(none, length.abs()),
+  })
 }
 
 test "the largest and smallest numbers give a refusal or a closed circuit" {
@@ -242,4 +262,5 @@ test "the largest and smallest numbers give a refusal or a closed circuit" {
   plan = Plan { points, radii: List.filled(3, each(sizes)), max_rate: each(sizes) }
   expect_refused_or_closed(plan)
   expect_refused_or_closed(plan.started_on_leg(0.5))
+  for spiral_length in sizes { expect_refused_or_closed(Plan { ..plan, spiral_length }) }
 }

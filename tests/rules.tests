@@ -6,7 +6,10 @@ import vectors { vec2 }
 // A turn at a corner, and the leg after it. Turns go up to nearly a half circle each way.
 data Move { turn: i8, radius: u8, length: u8 }
 
-data Plan { points: List<Point>, radii: List<F64>, max_rate: F64 }
+data Plan { points: List<Point>, radii: List<F64>, max_rate: F64, spiral_length: F64? = none }
+
+// The shorter length is too short for the rate at many corners, and the longer one at very few.
+const spiral_lengths: List<F64?> = [none, 1.0, 40.0]
 
 fn toward(heading: F64) -> Point { vec2(heading.cos(), heading.sin()) }
 
@@ -14,7 +17,7 @@ fn toward(heading: F64) -> Point { vec2(heading.cos(), heading.sin()) }
 fn Move.angle(self) -> F64 { (F64(@turn) + 0.5) * pi / 130.0 }
 
 // Each leg is longer by its entry in `extra`.
-fn plan_of(moves: [Move], rate: u8, extra: [F64]) -> Plan {
+fn plan_of(moves: [Move], rate: u8, extra: [F64], spiral_length: F64? = none) -> Plan {
   var heading = 2.0, points: List<Point> = [vec2(-310.5, 77.7)]
   points.push(points[0] + toward(heading).scale(50.0 + extra[0]))
   for index, move in moves {
@@ -24,10 +27,10 @@ fn plan_of(moves: [Move], rate: u8, extra: [F64]) -> Plan {
   }
 
   radii = moves.map(move => F64(move.radius) / 4.0 + 0.3)
-  Plan { points, radii, max_rate: 0.001 * (F64(rate) + 1.0) }
+  Plan { points, radii, max_rate: 0.001 * (F64(rate) + 1.0), spiral_length }
 }
 
-fn Plan.smooth(self) -> Path { smooth(@points, @radii, @max_rate) }
+fn Plan.smooth(self) -> Path { smooth(@points, @radii, @max_rate, @spiral_length) }
 
 fn Plan.shortfalls(self) -> List<Shortfall> {
   _ = @smooth() catch :too_close(shortfalls) { return shortfalls }
@@ -35,24 +38,24 @@ fn Plan.shortfalls(self) -> List<Shortfall> {
 }
 
 // Returns a plan whose legs were lengthened by a fraction of what they were said to lack.
-fn lengthened(moves: [Move], rate: u8, fraction: F64) -> Plan {
+fn lengthened(moves: [Move], rate: u8, fraction: F64, spiral_length: F64? = none) -> Plan {
   var extra = List.filled(moves.size + 1, 0.0)
-  for shortfall in plan_of(moves, rate, extra).shortfalls() {
+  for shortfall in plan_of(moves, rate, extra, spiral_length).shortfalls() {
     extra[shortfall.from] = shortfall.missing * fraction
   }
 
-  plan_of(moves, rate, extra)
+  plan_of(moves, rate, extra, spiral_length)
 }
 
 fn pose(track: Path, distance: F64) -> Pose { track.at(distance) else panic("it's on the path") }
 
 test "adding the missing lengths is enough" (moves: List<Move>, rate: u8) {
-  expect lengthened(moves, rate, 1.0).shortfalls() == []
+  expect lengthened(moves, rate, 1.0, each(spiral_lengths)).shortfalls() == []
 }
 
 test "adding the missing lengths is enough for slight turns, which rounding affects most" {
   moves = List.filled(4, Move { turn: 0, radius: 0, length: 0 })
-  expect lengthened(moves, 0, 1.0).shortfalls() == []
+  expect lengthened(moves, 0, 1.0, each(spiral_lengths)).shortfalls() == []
 }
 
 test "adding the missing lengths is enough for a bend of any size, anywhere" (
@@ -92,8 +95,8 @@ test "adding the missing lengths is enough for a bend of any size, anywhere" (
 
 // Adds a thousandth less than each leg lacks. What's reported also has a margin, of a billionth of
 // the length that the leg needs, so that comes off first.
-fn expect_less_is_refused(moves: [Move], rate: u8) {
-  plan = lengthened(moves, rate, 0.0)
+fn expect_less_is_refused(moves: [Move], rate: u8, spiral_length: F64? = none) {
+  plan = lengthened(moves, rate, 0.0, spiral_length)
   before = plan.shortfalls()
   var extra = List.filled(moves.size + 1, 0.0)
   for shortfall in before {
@@ -101,12 +104,12 @@ fn expect_less_is_refused(moves: [Move], rate: u8) {
     extra[shortfall.from] = (shortfall.missing - 1e-9 * needed) * 0.999
   }
 
-  after = plan_of(moves, rate, extra).shortfalls()
+  after = plan_of(moves, rate, extra, spiral_length).shortfalls()
   expect after.map(shortfall => shortfall.from) == before.map(shortfall => shortfall.from)
 }
 
 test "adding less than the missing lengths isn't" (moves: List<Move>, rate: u8) {
-  expect_less_is_refused(moves, rate)
+  expect_less_is_refused(moves, rate, each(spiral_lengths))
 }
 
 test "adding less isn't enough for a leg that very nearly fits" {
@@ -114,7 +117,7 @@ test "adding less isn't enough for a leg that very nearly fits" {
 }
 
 test "pieces join without a jump, from the first point to the last" (moves: List<Move>, rate: u8) {
-  plan = lengthened(moves, rate, each(1.0, 1.5))
+  plan = lengthened(moves, rate, each(1.0, 1.5), each(spiral_lengths))
   track = plan.smooth()
   var reached = Pose { position: plan.points[0], heading: 2.0 }, distance = 0.0
   for piece in track.pieces {
@@ -148,6 +151,45 @@ test "each bend is as tight as its own radius and the rate allow" (moves: List<M
   }
 }
 
+test "each bend has the given spirals, unless the rate needs longer ones" (
+  moves: List<Move>,
+  rate: u8,
+  size: u8,
+) {
+  given = (F64(size) + 1.0) / each(4.0, 64.0)
+  plan = lengthened(moves, rate, 1.5, given)
+  track = plan.smooth()
+  for index, move in moves {
+    (angle, radius) = (move.angle().abs(), plan.radii[index])
+    shortest = min(1.0 / (radius * plan.max_rate), (angle / plan.max_rate).sqrt())
+    length = max(given, shortest)
+    expected: List<F64> = if angle <= length / radius {
+      [length, length]
+    } else {
+      [length, angle * radius - length, length]
+    }
+
+    bend = track.pieces.filter(piece => piece.corner == index + 1).map(piece => piece.curve)
+    expect bend.size == expected.size
+    for at, curve in bend { expect curve.length.is_near(expected[at], 1e-9) }
+
+    peak = if bend.size == 2 { angle / length } else { 1.0 / radius }
+    expect bend[0].end_curvature.is_near(if move.turn < 0 { -peak } else { peak }, 1e-9 * peak)
+
+    // The bend starts and ends on its legs, heading along them.
+    (start, end) = (bend[0].start, bend[bend.size - 1].end())
+    expect_is_on_leg(start, plan.points[index], plan.points[index + 1])
+    expect_is_on_leg(end, plan.points[index + 1], plan.points[index + 2])
+    expect (end.heading - start.heading).is_near(move.angle(), 1e-10)
+  }
+}
+
+fn expect_is_on_leg(found: Pose, from: Point, to: Point) {
+  for span in [found.position - from, to - found.position] {
+    expect (toward(found.heading).scale(span.length()) - span).length() < 1e-9
+  }
+}
+
 // Returns a plan with up to three more points along each leg, and where its old points went. Each
 // stop says how many a leg gets, where they are and what radius they have.
 fn Plan.with_stops(self, stops: [u8]) -> (Plan, List<Int>) {
@@ -169,7 +211,7 @@ fn Plan.with_stops(self, stops: [u8]) -> (Plan, List<Int>) {
 }
 
 test "points along a leg don't change the path" (moves: List<Move>, rate: u8, stops: List<u8>) {
-  plan = lengthened(moves, rate, each(1.0, 1.5))
+  plan = lengthened(moves, rate, each(1.0, 1.5), each(spiral_lengths))
   (stopping, moved_to) = plan.with_stops(stops)
   expect stopping.smooth().pieces == plan.smooth().pieces.map(piece => {
     Piece { ..piece, corner: piece.corner.map(corner => moved_to[corner]) }
@@ -235,7 +277,7 @@ fn distances_near_joins(track: Path) -> List<F64> {
 }
 
 test "a pose never jumps, however close two distances are" (moves: List<Move>, rate: u8) {
-  plan = lengthened(moves.first_items(6), rate, each(1.0, 1.5))
+  plan = lengthened(moves.first_items(6), rate, each(1.0, 1.5), each(spiral_lengths))
   track = plan.smooth()
   most_curvature = 1.0 / (plan.radii.min() else F64.infinity())
   distances = distances_near_joins(track)
@@ -251,7 +293,7 @@ test "a pose never jumps, however close two distances are" (moves: List<Move>, r
 // This judges the bends by the positions alone, as a passenger would, and not by the curvature
 // that the path reports.
 test "the line itself keeps to the radii and the rate" (moves: List<Move>, rate: u8) {
-  plan = lengthened(moves.first_items(6), rate, 1.5)
+  plan = lengthened(moves.first_items(6), rate, 1.5, each(spiral_lengths))
   track = plan.smooth()
   step = 0.01
   for piece in track.pieces {
@@ -280,10 +322,12 @@ fn measured_curvature(track: Path, distance: F64, step: F64) -> F64 {
 
 // The tests below this one allow a refusal, so they'd pass if large or small tracks were refused.
 test "a track that fits is the same in any unit of length" (moves: List<Move>, rate: u8) {
-  plan = lengthened(moves.first_items(6), rate, 1.5)
+  plan = lengthened(moves.first_items(6), rate, 1.5, each(spiral_lengths))
   unit = 2.0.powi(each(-400, -30, 30, 400))
   points: List<Point> = plan.points.map(point => point.scale(unit))
-  scaled = smooth(points, plan.radii.map(radius => radius * unit), plan.max_rate / unit / unit)
+  radii = plan.radii.map(radius => radius * unit)
+  spiral_length = plan.spiral_length.map(length => length * unit)
+  scaled = smooth(points, radii, plan.max_rate / unit / unit, spiral_length)
   track = plan.smooth()
   expect scaled.pieces.size == track.pieces.size
   for step in 0..=16 {
@@ -309,9 +353,19 @@ fn expect_refused_or_whole(plan: Plan) {
   expect (reached - plan.points[plan.points.size - 1]).max_abs_component() <= tolerance
 }
 
-test "any numbers give a refusal or a whole path" (points: List<Point>, radius: F64, rate: F64) {
+test "any numbers give a refusal or a whole path" (
+  points: List<Point>,
+  radius: F64,
+  rate: F64,
+  length: F64,
+) {
   radii = List.filled(max(points.size - 2, 0), radius.abs())
-  expect_refused_or_whole(Plan { points, radii, max_rate: rate.abs() })
+  expect_refused_or_whole(Plan {
+    points,
+    radii,
+    max_rate: rate.abs(),
+    spiral_length: each(none, length.abs()),
+  })
 }
 
 test "the largest and smallest numbers give a refusal or a whole path" {
@@ -319,5 +373,7 @@ test "the largest and smallest numbers give a refusal or a whole path" {
   size = each(sizes)
   last = each(vec2(size, size), vec2(2.0 * size, 1e-12 * size), vec2(0.0, 1e-12 * size))
   points: List<Point> = [vec2(0.0, 0.0), vec2(size, 0.0), last]
-  expect_refused_or_whole(Plan { points, radii: [each(sizes)], max_rate: each(sizes) })
+  plan = Plan { points, radii: [each(sizes)], max_rate: each(sizes) }
+  expect_refused_or_whole(plan)
+  for spiral_length in sizes { expect_refused_or_whole(Plan { ..plan, spiral_length }) }
 }
