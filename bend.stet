@@ -65,9 +65,24 @@ pub fn Bend.fit_to_length(turn: F64, radius: F64, max_rate: F64, spiral_length: 
     if result.includes(curve) { curve.keeps_to_rate(max_rate) }
   }
 
+  // The length is kept whenever the rate allows it, and a spiral is never cut short.
+  claim if rate_allows(turn, radius, max_rate, spiral_length) {
+    result.spiral_length == spiral_length
+  }
+
+  claim if is_in_range(turn, radius, max_rate) and 1e-12 <= spiral_length <= 1e12 {
+    result.suits_length(turn, radius, max_rate, spiral_length)
+  }
+
   angle = turn.abs()
   peak = min(1.0 / radius, angle / spiral_length)
-  if peak > max_rate * spiral_length { return Bend.fit(turn, radius, max_rate) }
+  if peak > max_rate * spiral_length {
+    proof if is_in_range(turn, radius, max_rate) and 1e-12 <= spiral_length <= 1e12 {
+      rate_needs_longer(angle, 1.0 / radius, max_rate, spiral_length)
+    }
+
+    return Bend.fit(turn, radius, max_rate)
+  }
 
   arc_length = if angle > spiral_length / radius { angle * radius - spiral_length } else { 0.0 }
   Bend { turn, peak: if turn < 0.0 { -peak } else { peak }, spiral_length, arc_length }
@@ -144,6 +159,30 @@ pub spec fn Bend.is_tightest(self, turn: F64, radius: F64, max_rate: F64) -> Boo
     and (@arc_length == 0.0 or (@arc_length > 0.0 and is_about(@peak.abs(), 1.0 / radius)))
 }
 
+// Whether spirals of a length can reach the radius, or make the turn, without breaking the rate.
+pub spec fn rate_allows(turn: F64, radius: F64, max_rate: F64, length: F64) -> Bool {
+  1.0 / radius <= max_rate * length or turn.abs() / length <= max_rate * length
+}
+
+// Whether a bend makes its whole turn with spirals of a length, and with an arc of its radius if
+// the turn is more than they can make. If the rate doesn't allow that, its spirals are longer, but
+// no longer than they have to be.
+pub spec fn Bend.suits_length(self, turn: F64, radius: F64, max_rate: F64, length: F64) -> Bool {
+  if not rate_allows(turn, radius, max_rate, length) {
+    return @is_tightest(turn, radius, max_rate) and @spiral_length >= length * (1.0 - 1e-12)
+  }
+
+  @turn == turn
+    and (@peak < 0.0) == (turn < 0.0)
+    and is_about(@peak.abs() * (@spiral_length + @arc_length), turn.abs())
+    and @spiral_length == length
+    and if turn.abs() <= length / radius {
+      @arc_length == 0.0
+    } else {
+      is_about(@peak.abs(), 1.0 / radius)
+    }
+}
+
 // The prover only follows rounding for numbers that have a range.
 pub spec fn is_in_range(turn: F64, radius: F64, max_rate: F64) -> Bool {
   1e-16 <= turn.abs() <= 4.0 and 1e-12 <= radius <= 1e12 and 1e-24 <= max_rate <= 1e12
@@ -158,4 +197,15 @@ proof fn spirals_make_turn(angle: F64, peak: F64, unlimited: F64, length: F64) {
   require (unlimited * length - angle).abs() <= 1e-14 * angle
 
   claim is_about(peak * length, angle)
+}
+
+// If a length is too short for the rate, it takes longer to reach the limit, and to make half of
+// the turn.
+proof fn rate_needs_longer(angle: F64, limit: F64, max_rate: F64, length: F64) {
+  require 1e-16 <= angle <= 4.0, 1e-13 <= limit <= 1e13
+  require 1e-24 <= max_rate <= 1e12, 1e-12 <= length <= 1e12
+  require limit > max_rate * length, angle / length > max_rate * length
+
+  claim limit / max_rate >= length * (1.0 - 1e-12)
+  claim angle.sqrt() / max_rate.sqrt() >= length * (1.0 - 1e-12)
 }

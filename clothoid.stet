@@ -3,7 +3,7 @@
 
 pub module
 
-import ./bend { Bend, is_in_range }
+import ./bend { Bend, is_in_range, rate_allows }
 import ./circuit
 import ./curve { is_positive }
 import ./layout {
@@ -240,6 +240,18 @@ fn fit_bends(
     spec radius = radii[leg.from - first]
     if spiral_length is none and is_in_range(leg.turn, radius, max_rate) {
       bend.is_tightest(leg.turn, radius, max_rate)
+    }
+  }
+
+  // With one, each bend has spirals of that length wherever the rate allows, and makes its turn.
+  claim if spiral_length is some(length) {
+    every index, bend in result {
+      spec leg = legs[index + 1]
+      spec radius = radii[leg.from - first]
+      (if rate_allows(leg.turn, radius, max_rate, length) { bend.spiral_length == length })
+        and if is_in_range(leg.turn, radius, max_rate) and 1e-12 <= length <= 1e12 {
+          bend.suits_length(leg.turn, radius, max_rate, length)
+        }
     }
   }
 

@@ -10,11 +10,12 @@ pub fn no_pose_is_too_tight(
   points: [Point],
   radii: [F64],
   max_rate: F64,
+  spiral_length: F64?,
   distance: F64,
 ) -> ProofOnly<Bool> {
   claim result
 
-  track = smooth(points, radii, max_rate) catch _ { return proof_only(true) }
+  track = smooth(points, radii, max_rate, spiral_length) catch _ { return proof_only(true) }
   if not (0.0 <= distance <= track.length) { return proof_only(true) }
   pose = track.at(distance) else return proof_only(false)
   piece = track.piece_at(distance) else return proof_only(false)
@@ -27,13 +28,14 @@ pub proof fn steering_never_jumps(
   points: [Point],
   radii: [F64],
   max_rate: F64,
+  spiral_length: F64?,
   peak: F64,
   from: F64,
   to: F64,
 ) {
   require 0.0 < max_rate <= 1e12, 1e-12 <= peak <= 1e12, from <= to
 
-  claim if smooth(points, radii, max_rate) returns track
+  claim if smooth(points, radii, max_rate, spiral_length) returns track
       and track.length <= 1e12
       and (every piece in track.pieces { piece.curve.stays_within(peak) })
       and track.at(from) is some(before)
@@ -41,7 +43,7 @@ pub proof fn steering_never_jumps(
     (after.curvature - before.curvature).abs() <= max_rate * (to - from) + 1e-12 * peak
   }
 
-  if smooth(points, radii, max_rate) returns track
+  if smooth(points, radii, max_rate, spiral_length) returns track
       and track.length <= 1e12
       and (every piece in track.pieces { piece.curve.stays_within(peak) }) {
     steering.along_path(Limits { rate: max_rate, peak }, track, from, to)
@@ -53,11 +55,15 @@ pub fn no_pose_on_a_circuit_is_too_tight(
   points: [Point],
   radii: [F64],
   max_rate: F64,
+  spiral_length: F64?,
   distance: F64,
 ) -> ProofOnly<Bool> {
   claim result
 
-  circuit = smooth_circuit(points, radii, max_rate) catch _ { return proof_only(true) }
+  circuit = smooth_circuit(points, radii, max_rate, spiral_length) catch _ {
+    return proof_only(true)
+  }
+
   pose = circuit.at(distance) else return proof_only(true)
   piece = circuit.piece_at(distance) else return proof_only(false)
   proof_only(pose.curvature.abs() <= circuit_curvature_limit(piece, radii))
@@ -68,13 +74,14 @@ pub proof fn steering_never_jumps_on_a_lap(
   points: [Point],
   radii: [F64],
   max_rate: F64,
+  spiral_length: F64?,
   peak: F64,
   from: F64,
   to: F64,
 ) {
   require 0.0 < max_rate <= 1e12, 1e-12 <= peak <= 1e12, from <= to
 
-  claim if smooth_circuit(points, radii, max_rate) returns circuit
+  claim if smooth_circuit(points, radii, max_rate, spiral_length) returns circuit
       and circuit.lap.length <= 1e12
       and (every piece in circuit.lap.pieces { piece.curve.stays_within(peak) })
       and circuit.lap.at(from) is some(before)
@@ -82,7 +89,7 @@ pub proof fn steering_never_jumps_on_a_lap(
     (after.curvature - before.curvature).abs() <= max_rate * (to - from) + 1e-12 * peak
   }
 
-  if smooth_circuit(points, radii, max_rate) returns circuit
+  if smooth_circuit(points, radii, max_rate, spiral_length) returns circuit
       and circuit.lap.length <= 1e12
       and (every piece in circuit.lap.pieces { piece.curve.stays_within(peak) }) {
     steering.along_path(Limits { rate: max_rate, peak }, circuit.lap, from, to)
