@@ -12,8 +12,13 @@ fn main() {
     vec2(angle.cos(), angle.sin()).scale(400.0 * F64(corners) / tau + 300.0 * F64(index).sin())
   })
 
+  fit_and_check(points, spiral_length: none)
+  fit_and_check(points, spiral_length: 60.0)
+}
+
+fn fit_and_check(points: [Point], spiral_length: F64?) {
   started = Clock.monotonic()
-  circuit = smooth_circuit(points, List.filled(corners, 60.0), 0.0005)
+  circuit = smooth_circuit(points, List.filled(corners, 60.0), 0.0005, spiral_length)
   Console.print("fitted {circuit.lap.pieces.size} pieces in {Clock.monotonic() - started}")
   if circuit.whole_turns != 1 { panic("a ring makes one whole turn") }
 

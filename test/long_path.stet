@@ -11,8 +11,13 @@ fn main() {
     heading += 0.5 + 1.5 * F64(index).sin()
   }
 
+  fit_and_check(points, spiral_length: none)
+  fit_and_check(points, spiral_length: 60.0)
+}
+
+fn fit_and_check(points: [Point], spiral_length: F64?) {
   started = Clock.monotonic()
-  track = smooth(points, List.filled(corners, 60.0), 0.0005)
+  track = smooth(points, List.filled(corners, 60.0), 0.0005, spiral_length)
   fitted = Clock.monotonic()
 
   var reached = points[0], widest_gap = 0.0
