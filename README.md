@@ -25,13 +25,13 @@ demo/main.stet is a longer example, which also handles corners that are too clos
 
 | Call | What it does |
 |-|-|
-| `smooth(points, radii, max_rate)` | Returns a `Path` from the first point to the last. Each of the other points has a radius, so `radii[0]` is for `points[1]`. |
+| `smooth(points, radii, max_rate)` | Returns a `Path` from the first point to the last. Each of the other points has a radius, so `radii[0]` is for `points[1]`. It also takes an optional `spiral_length`. |
 | `path.at(distance)` | Returns a `Pose`, with `position`, `heading` and `curvature`, or none if the distance isn't from 0 to `path.length`. |
 | `path.pieces` | Lists the pieces in order. Each has a `start` and an `end` distance, a `curve`, a `shape()` and, in a bend, the index of its `corner`. |
 | `path.piece_at(distance)` | Returns the piece that a distance is on, or the later one where two meet. |
 | `Clothoid(start, end_curvature, length)` | Makes one curve from a starting `Pose`. It has `at(distance)` and `end()`. |
 
-Use any one unit of length. A heading is in radians from the x axis toward the y axis, and keeps counting past a full circle. Curvature is 1 / radius, and is positive where the heading grows. To have a spiral of length L lead into a radius R, give a `max_rate` of 1 / (R × L).
+Use any one unit of length. A heading is in radians from the x axis toward the y axis, and keeps counting past a full circle. Curvature is 1 / radius, and is positive where the heading grows. Unless you give a spiral length, each spiral is as short as `max_rate` allows. To have one of length L lead into a radius R, give a `max_rate` of 1 / (R × L).
 
 A point that the polyline runs straight through isn't a corner, and a bend may run past it. That allows for rounding, so a very slight turn among closely spaced points can count as straight. The path can then miss a point by up to about 2 × 10^-15 of the largest coordinate for each point on that straight. At map coordinates of 4,000,000 m, that's 7 nanometers a point, or 3.6 mm for a straight of 500,000 points.
 
@@ -59,7 +59,7 @@ fn main() {
 
 | Call | What it does |
 |-|-|
-| `smooth_circuit(points, radii, max_rate)` | Returns a `Circuit`. Every point has a radius, so `radii[0]` is for `points[0]`. |
+| `smooth_circuit(points, radii, max_rate)` | Returns a `Circuit`. Every point has a radius, so `radii[0]` is for `points[0]`. It also takes an optional `spiral_length`. |
 | `circuit.lap` | Is lap 0 as a `Path`, with its `length` and its `pieces` in order from the start line. |
 | `circuit.whole_turns` | Is 1 if a lap adds a full circle to the heading, -1 if it takes one away, and 0 for a figure of eight. |
 | `circuit.at(distance)` | Returns the `Pose` on any lap. Position and curvature repeat, and the heading keeps counting. |
@@ -72,6 +72,26 @@ Distance 0 is the start line. It's at point 0 if that's on a straight, which it 
 
 Lap 0 starts at distance 0, and lap -1 ends there. The start line belongs to the later lap and to its first piece. `F64(n) * circuit.lap.length` is always on lap n's start line, whichever way that product rounds.
 
+## One length for the spirals
+A wide bend needs only a very short spiral to keep to the rate. To have one length for the whole track, give `smooth` or `smooth_circuit` a `spiral_length`.
+
+```stet
+import local/clothoid
+import vectors { vec2 }
+
+fn main() {
+  points = [vec2(0.0, 0.0), vec2(2000.0, 0.0), vec2(2000.0, -2000.0), vec2(2400.0, -2000.0)]
+
+  // All four spirals are 60 long. The rate alone would give 2.5 and 25.
+  track = clothoid.smooth(points, [1000.0, 100.0], 0.0004, spiral_length: 60.0)
+  for piece in track.pieces { Console.print("{piece.shape().name}: {piece.curve.length}") }
+}
+```
+
+Both spirals of each bend have that length, and the arc between them has the corner's radius and makes the rest of the turn. If the turn, in radians, is no more than the length divided by the radius, there's no arc, and the spirals meet at the curvature that just makes the turn. Short legs and a circuit's start line go by these bends. Even a very slight corner takes about the whole spiral length from each of its legs.
+
+**`max_rate` still holds, and comes first.** Where spirals of your length would change curvature faster than that, the corner gets the longer spirals that it would have with no spiral length. At a rate of 0.0004, a right angle of radius 40 gets spirals of 62.5, even if you ask for 60. To have your length L at every corner, give a `max_rate` of more than 1 / (R × L), where R is your smallest radius.
+
 ## Refusals
 `smooth` fails with a `Problem`, and never shrinks a radius to make a bend fit. Indexes are into `points`.
 
@@ -80,6 +100,7 @@ Lap 0 starts at distance 0, and lap -1 ends there. The start line belongs to the
 | `:too_close(shortfalls)` | Some bends overlap, or run past an end. There's a `Shortfall` for each such leg, with the points that it runs `from` and `to`, and the length that's `missing`. |
 | `:too_few_points`, `:wrong_radius_count` | It takes at least two points, and two fewer radii than points. |
 | `:bad_point(i)`, `:bad_radius(i)`, `:bad_rate` | Points must be finite, and the radii and the rate must be positive and finite. |
+| `:bad_spiral_length` | A spiral length must be positive and finite, even if there are no corners. This comes straight after `:bad_rate`, and before `:too_close`. |
 | `:repeated_point(i)` | A point is the same as the one before it, or very nearly. If there are several, this is the first. |
 | `:turns_back(i)` | The polyline reverses there. |
 | `:out_of_range` | A distance is near the largest float, or past it. |
@@ -93,23 +114,26 @@ A point is repeated if its distance from the one before it is at most a trillion
 `Clothoid` fails with `:bad_length` unless its length is positive and finite. It fails with `:out_of_range` if another number isn't finite or is near the largest float, or if its heading could pass 10^15 radians. That's judged generously, as the starting heading plus the length times the sum of the two curvatures, ignoring signs.
 
 ## What's proved
-The proofs are of floating-point arithmetic. These hold for every path that `smooth` returns, and for the lap of every circuit, with the start line for its ends.
+The proofs are of floating-point arithmetic. These hold for every path that `smooth` returns, and for the lap of every circuit, with the start line for its ends. They hold with a spiral length or without.
 - The pieces cover the length in order with no gaps. `at` returns none only for a distance that's off the path, and otherwise gives the pose at the right spot on the right piece.
 - Curvature is 0 at both ends, and each piece starts with exactly the curvature that the one before it ended with.
 - No pose has more curvature than 1 / the radius of the corner that its piece names, and a piece that names none is straight.
 - From one end of a piece to the other, curvature changes by no more than `max_rate` times the length.
-- Every point was finite, none was repeated to within the limit above, and the radii and the rate were valid.
+- Every point was finite, none was repeated to within the limit above, and the radii, the rate and any spiral length were valid.
 - Each corner that was found has a bend. The path reaches that bend's peak curvature, and any piece that names the corner is one of its spirals or its arc.
+- If you give a spiral length, a bend's spirals have exactly that length wherever the rate allows it. That's where 1 / the radius, or the turn divided by the length, is at most `max_rate` times the length.
 
 These depend on how far rounding can move a number, so each is proved for a range.
 - **Steering never jumps.** Between any two distances, the curvature that `at` gives changes by no more than `max_rate` times their difference, plus a trillionth of the path's greatest curvature, or 10^-24 if that's more. That's for a length, a rate and curvatures up to 10^12.
-- **No bend is wider than it has to be.** To within a trillionth, the bend that's fitted to a corner steers toward the turn at the full rate, and makes all of it. It either reaches that corner's own radius, or has no arc. That's for turns of at least 10^-16 radians, radii from 10^-12 to 10^12 and rates from 10^-24 to 10^12.
+- **With no spiral length, no bend is wider than it has to be.** To within a trillionth, the bend that's fitted to a corner steers toward the turn at the full rate, and makes all of it. It either reaches that corner's own radius, or has no arc. That's for turns of at least 10^-16 radians, radii from 10^-12 to 10^12 and rates from 10^-24 to 10^12.
+- **With a spiral length, each bend makes its whole turn,** to within a trillionth. Where the rate allows that length, the bend has no arc if the turn is no more than the length divided by the radius, and otherwise reaches the radius. Elsewhere it's no wider than it has to be, as above, and its spirals are no shorter than you asked. That's for the same ranges, and spiral lengths from 10^-12 to 10^12.
 - Along a spiral that has no curvature at one end, curvature is within rounding of a steady change. That's for lengths from 10^-40 to 10^20 and curvatures up to 10^20.
 
 These hold for the refusals that `smooth` gives, and for those of `smooth_circuit`.
 - The legs run end to end from the first point to the last, or once round a circuit, and each is as long as its points are apart.
 - Given the corners and the room that each bend takes, `smooth` fails with `:too_close` exactly when a leg is too short. That lists every such leg once, in order, and no other. Each asks for what it lacks, plus at most a billionth of the length that it needs, or 8 roundings of its points' coordinates if that's more. It never asks for less than those roundings, so adding it to a point always moves it.
 - `:too_few_points`, `:wrong_radius_count`, `:bad_point`, `:repeated_point`, `:bad_radius` and `:bad_rate` are only given for an input that has that fault, at the index that they name.
+- `:bad_spiral_length` is given exactly when that length isn't positive and finite, and the points, the radii and the rate have been accepted.
 - A polyline with a repeated point always gets `:repeated_point`, for the first such point, unless a point isn't finite. Then it gets `:bad_point`. A circuit of fewer than three points gets `:too_few_points` first. The distance and the limit are both rounded, and the proof takes `hypot` on trust.
 
 These hold on every lap of a circuit.
@@ -122,7 +146,7 @@ These hold on every lap of a circuit.
 
 ## What's only tested
 - Positions and headings: that they match the published Fresnel integrals and a plain integration, that they agree with the curvature, and that they don't jump from the first point to the last. Pieces meet to within rounding, and not exactly.
-- Which points are corners, which are run straight through and which turn back, the angle at each corner, and the room that each bend takes.
+- Which points are corners, which are run straight through and which turn back, the angle at each corner, and the room that each bend takes. So it's only tested that a bend starts and ends on its two legs.
 - Where a circuit's start line is, its whole turns, and that position and heading don't jump there on any lap.
 - That starting a circuit's list at another point gives the same bends and length, or the same short legs, and that they're those of an open polyline.
 - How far a straight can miss a point that it runs through.
@@ -132,4 +156,4 @@ These hold on every lap of a circuit.
 - Numbers outside the ranges above: that a track is the same when it's scaled by up to 2^400 either way.
 - That no input causes a panic or a pose that isn't finite, and that every call ends. Some indexes and ranges are still checked at run time.
 
-Fitting takes time in proportion to the corners, and `at` is a binary search and a short integration. A million corners took under a second to fit, and about 400 MB. A circuit of that size takes about a second and the same memory, and a far lap takes the same steps to look up as the first.
+Fitting takes time in proportion to the corners, and `at` is a binary search and a short integration. A million corners take about a second to fit, and about 400 MB, with a spiral length or without. A circuit of that size takes the same, and a far lap takes the same steps to look up as the first.
