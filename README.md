@@ -107,39 +107,46 @@ Both spirals of each bend have that length, and the arc between them has the cor
 
 `smooth_circuit` fails with a `CircuitProblem`, which has the same cases and its own texts. It takes three points, and as many radii as points. The point before point 0 is the last, so a list that ends with its first point again gets `:repeated_point(0)`. If a circuit turns back at several points, the lowest is named. Short legs are in order of the corner that they leave, so the one that closes the circuit is last, even if it runs through point 0.
 
-A slight turn or a hairpin may need a second try after its missing length is added, because the rounding of the moved point changes its angle. That's mostly far from the origin.
+A slight turn or a hairpin may be refused again by a tiny length after its missing length is added, sometimes several times over, because the rounding of the moved point changes its angle. That's mostly far from the origin.
 
 A point is repeated if its distance from the one before it is at most a trillionth of the polyline's largest coordinate, ignoring signs. At map coordinates of 4,000,000 m, that's 4 micrometers. It goes for a corner, a point on a straight and either end, whether or not the two radii agree. So where you join two stretches of track, give the point that they share only once.
 
 `Clothoid` fails with `:bad_length` unless its length is positive and finite. It fails with `:out_of_range` if another number isn't finite or is near the largest float, or if its heading could pass 10^15 radians. That's judged generously, as the starting heading plus the length times the sum of the two curvatures, ignoring signs.
 
 ## What's proved
-The proofs are of floating-point arithmetic. These hold for every path that `smooth` returns, and for the lap of every circuit, with the start line for its ends. They hold with a spiral length or without.
+The proofs are of floating-point arithmetic, and are about curvature, distances and refusals. They take the corners that were found, and the turn at each, as given. **Where the path goes is only tested:** that it follows your polyline, and has the right positions, headings and total length.
+
+These hold for every path that `smooth` returns, and for the lap of every circuit, with the start line for its ends. They hold with a spiral length or without.
 - The pieces cover the length in order with no gaps. `at` returns none only for a distance that's off the path, and otherwise gives the pose at the right spot on the right piece.
 - Curvature is 0 at both ends, and each piece starts with exactly the curvature that the one before it ended with.
-- No pose has more curvature than 1 / the radius of the corner that its piece names, and a piece that names none is straight.
+- In a bend, curvature is never more than 1 / its corner's radius. Everywhere else, it's 0.
 - From one end of a piece to the other, curvature changes by no more than `max_rate` times the length.
 - Every point was finite, none was repeated to within the limit above, and the radii, the rate and any spiral length were valid.
-- Each corner that was found has a bend. The path reaches that bend's peak curvature, and any piece that names the corner is one of its spirals or its arc.
-- If you give a spiral length, a bend's spirals have exactly that length wherever the rate allows it. That's where 1 / the radius, or the turn divided by the length, is at most `max_rate` times the length.
+- Each corner has a bend, and the path reaches that bend's greatest curvature. Every piece at that corner is one of the bend's spirals or its arc.
+- If you give a spiral length L, a bend's spirals are exactly L long wherever the rate allows it. That's where either 1 / radius or turn / L is at most `max_rate` × L.
 
 These depend on how far rounding can move a number, so each is proved for a range.
 - **Steering never jumps.** Between any two distances, the curvature that `at` gives changes by no more than `max_rate` times their difference, plus a trillionth of the path's greatest curvature, or 10^-24 if that's more. That's for a length, a rate and curvatures up to 10^12.
-- **With no spiral length, no bend is wider than it has to be.** To within a trillionth, the bend that's fitted to a corner steers toward the turn at the full rate, and makes all of it. It either reaches that corner's own radius, or has no arc. That's for turns of at least 10^-16 radians, radii from 10^-12 to 10^12 and rates from 10^-24 to 10^12.
-- **With a spiral length, each bend makes its whole turn,** to within a trillionth. Where the rate allows that length, the bend has no arc if the turn is no more than the length divided by the radius, and otherwise reaches the radius. Elsewhere it's no wider than it has to be, as above, and its spirals are no shorter than you asked. That's for the same ranges, and spiral lengths from 10^-12 to 10^12.
 - Along a spiral that has no curvature at one end, curvature is within rounding of a steady change. That's for lengths from 10^-40 to 10^20 and curvatures up to 10^20.
+
+These are proved of the lengths and the curvature that are chosen for each bend, to within a trillionth. They're for turns of at least 10^-16 radians, radii and spiral lengths from 10^-12 to 10^12, and rates from 10^-24 to 10^12.
+- **A bend's spirals and arc add up to its whole turn,** in the right direction. That the path has each of them exactly once, and so makes that turn, is only tested.
+- **With no spiral length, no bend is wider than it has to be.** It steers at the full rate, and either reaches its corner's radius or has no arc.
+- With a spiral length L that the rate allows, a bend has no arc if its turn is at most L / radius. Otherwise it reaches its radius.
+- Where the rate doesn't allow L, the spirals are at least L long, and the bend is no wider than it has to be.
 
 These hold for the refusals that `smooth` gives, and for those of `smooth_circuit`.
 - The legs run end to end from the first point to the last, or once round a circuit, and each is as long as its points are apart.
-- Given the corners and the room that each bend takes, `smooth` fails with `:too_close` exactly when a leg is too short. That lists every such leg once, in order, and no other. Each asks for what it lacks, plus at most a billionth of the length that it needs, or 8 roundings of its points' coordinates if that's more. It never asks for less than those roundings, so adding it to a point always moves it.
+- Given valid input and the room that each bend takes, you get `:too_close` exactly when a leg is too short. It lists every such leg once, in order, and no other.
+- A missing length is at least what the leg lacks. It adds at most a billionth of the length that the leg needs, or 8 roundings if that's more. A rounding is 2^-52 of the largest coordinate of the leg's ends. A missing length is never under 8 roundings, so adding it to a point always moves it.
 - `:too_few_points`, `:wrong_radius_count`, `:bad_point`, `:repeated_point`, `:bad_radius` and `:bad_rate` are only given for an input that has that fault, at the index that they name.
 - `:bad_spiral_length` is given exactly when that length isn't positive and finite, and the points, the radii and the rate have been accepted.
 - A polyline with a repeated point always gets `:repeated_point`, for the first such point, unless a point isn't finite. Then it gets `:bad_point`. A circuit of fewer than three points gets `:too_few_points` first. The distance and the limit are both rounded, and the proof takes `hypot` on trust.
 
-These hold on every lap of a circuit.
+These hold on every lap of a circuit. Finding the right lap for a distance, and the right spot on it, is only tested. So steering is proved never to jump for `circuit.lap.at`, and only tested for `circuit.at`.
 - `at`, `piece_at` and `progress_at` return none only for a distance that isn't finite, or is more than a billion laps either way.
-- A pose is one of lap 0's, with a number of laps' whole turns added to its heading, and it's no tighter than its corner's radius. Finding the right lap, and the right spot on it, is only tested.
-- Curvature is exactly 0 where a lap starts and where it ends, so it doesn't jump at the start line. The bound above on steering is for two distances along `circuit.lap`.
+- Every pose is one of lap 0's, with whole circles added to its heading, and it's no tighter than its corner's radius.
+- Curvature is exactly 0 where a lap starts and where it ends.
 - The distance into a lap is less than its length. That it's never negative is checked on every call.
 
 `Clothoid` fails with `:bad_length` exactly when the length isn't positive and finite. It accepts any other length up to 10^9, with coordinates and a heading up to 10^14 and curvatures up to 10^5.
@@ -147,12 +154,12 @@ These hold on every lap of a circuit.
 ## What's only tested
 - Positions and headings: that they match the published Fresnel integrals and a plain integration, that they agree with the curvature, and that they don't jump from the first point to the last. Pieces meet to within rounding, and not exactly.
 - Which points are corners, which are run straight through and which turn back, the angle at each corner, and the room that each bend takes. So it's only tested that a bend starts and ends on its two legs.
-- Where a circuit's start line is, its whole turns, and that position and heading don't jump there on any lap.
+- That the path's length is right. The proofs would allow a straight of the wrong length, or a piece whose `start` and `end` are farther apart than its curve is long.
+- Where a circuit's start line is, its whole turns, and that the pose doesn't jump there on any lap.
 - That starting a circuit's list at another point gives the same bends and length, or the same short legs, and that they're those of an open polyline.
 - How far a straight can miss a point that it runs through.
-- That a bend's two spirals and its arc are each in the path exactly once.
 - That a polyline or a circuit that fits is accepted. The proofs would allow a wrong `:turns_back` or `:out_of_range`, or a wrong refusal of a larger `Clothoid`.
-- That adding the missing lengths is enough, apart from the second try above, while adding a thousandth less than a leg lacks isn't. A missing length is for the angles as they are, so moving a point in a way that changes them needs another try.
+- That adding the missing lengths is enough, apart from the slight turns and hairpins above, while adding a thousandth less than a leg lacks isn't. A missing length is for the angles as they are, so moving a point in a way that changes them needs another try.
 - Numbers outside the ranges above: that a track is the same when it's scaled by up to 2^400 either way.
 - That no input causes a panic or a pose that isn't finite, and that every call ends. Some indexes and ranges are still checked at run time.
 

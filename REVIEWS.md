@@ -20,4 +20,4 @@ README.md or NOTES.md names each of these gaps, but they could hurt a user. The 
    - The circuit (200, 0), (400, 0), (400, 300), (0, 300), (0, 0) starts at x = 200. Move point 0 by a nanometer, to (200, 1e-9), and it starts at x = 260, so every distance shifts by 60 with no warning.
    - (0, 0), (50, 16.667), (100, 33.333), (150, 50) is a straight, to the nearest millimeter. It's refused, with legs 7.30, 67.30 and 7.30 too short. It fits with no spiral length.
    - (500000.1, 4000000.1), (500030.2, 4000040.3), (500060.3, 4000080.5), (500090.4, 4000120.7) is one straight. Subtract the first point from each, and it's refused, with legs 9.78, 69.78 and 9.78 too short.
-3. **Adding the missing lengths can take many tries, where README.md speaks of a second.** Take (499999.8, 3999999.6), (500000, 4000000), (500000.2, 4000000.402), a radius of 50, a rate of 0.0004 and no spiral length. Move each end outward by what its leg is said to lack. It's refused nine times before it fits, first by 1.78 and then by 7 to 28 nanometers. I saw this only for slight turns at map coordinates, with no spiral length. Should the margin cover those too?
+3. **Adding the missing lengths can take many tries.** Take (499999.8, 3999999.6), (500000, 4000000), (500000.2, 4000000.402), a radius of 50, a rate of 0.0004 and no spiral length. Move each end outward by what its leg is said to lack. It's refused nine times before it fits, first by 1.78 and then by 7 to 28 nanometers. I saw this only for slight turns at map coordinates, with no spiral length. Should the margin cover those too?
