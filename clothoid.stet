@@ -243,6 +243,14 @@ fn fit_bends(
     }
   }
 
+  // A spiral length never changes the bend at a corner of under a thousandth of a radian.
+  claim every index, bend in result {
+    spec leg = legs[index + 1]
+    if spiral_length is none or -0.001 < leg.turn < 0.001 {
+      identical(bend, Bend.fit(leg.turn, radii[leg.from - first], max_rate))
+    }
+  }
+
   // With one, each bend has spirals of that length wherever the rate allows, and makes its turn.
   claim if spiral_length is some(length) {
     every index, bend in result {
