@@ -88,9 +88,11 @@ fn main() {
 }
 ```
 
-Both spirals of each bend have that length, and the arc between them has the corner's radius and makes the rest of the turn. If the turn, in radians, is no more than the length divided by the radius, there's no arc, and the spirals meet at the curvature that just makes the turn. Short legs and a circuit's start line go by these bends. Even a very slight corner takes about the whole spiral length from each of its legs.
+With the two exceptions below, both spirals of each bend have that length, and the arc between them has the corner's radius and makes the rest of the turn. If the turn, in radians, is no more than the length divided by the radius, there's no arc, and the spirals meet at the curvature that just makes the turn. Even a slight bend of this kind takes about the whole spiral length from each of its legs. Short legs, their missing lengths and a circuit's start line go by the bends that you get, including the exceptions.
 
-**`max_rate` still holds, and comes first.** Where spirals of your length would change curvature faster than that, the corner gets the longer spirals that it would have with no spiral length. At a rate of 0.0004, a right angle of radius 40 gets spirals of 62.5, even if you ask for 60. To have your length L at every corner, give a `max_rate` of more than 1 / (R × L), where R is your smallest radius.
+**A corner that turns by less than a thousandth of a radian, either way, gets exactly the bend that it would have with no spiral length.** That's about 0.057°, or a millimeter in a meter. So a straight whose points are given to the nearest millimeter gets no full-size bends, if they're at least 3 m apart. Such a point is still a corner. It keeps to its radius and the rate, and no other bend may run past it.
+
+**`max_rate` still holds, and comes first.** Where spirals of your length would change curvature faster than that, the corner gets the longer spirals that it would have with no spiral length. At a rate of 0.0004, a right angle of radius 40 gets spirals of 62.5, even if you ask for 60. To have your length L at every corner of a thousandth of a radian or more, give a `max_rate` of more than 1 / (R × L), where R is your smallest radius.
 
 ## Refusals
 `smooth` fails with a `Problem`, and never shrinks a radius to make a bend fit. Indexes are into `points`.
@@ -107,7 +109,7 @@ Both spirals of each bend have that length, and the arc between them has the cor
 
 `smooth_circuit` fails with a `CircuitProblem`, which has the same cases and its own texts. It takes three points, and as many radii as points. The point before point 0 is the last, so a list that ends with its first point again gets `:repeated_point(0)`. If a circuit turns back at several points, the lowest is named. Short legs are in order of the corner that they leave, so the one that closes the circuit is last, even if it runs through point 0.
 
-A slight turn or a hairpin may be refused again by a tiny length after its missing length is added, sometimes several times over, because the rounding of the moved point changes its angle. That's mostly far from the origin.
+A slight turn or a hairpin may be refused again by a tiny length after its missing length is added, sometimes several times over, because the rounding of the moved point changes its angle. That's mostly far from the origin. If that takes a turn from just under a thousandth of a radian to that limit, the corner gets your spiral length, and needs the room for it.
 
 A point is repeated if its distance from the one before it is at most a trillionth of the polyline's largest coordinate, ignoring signs. At map coordinates of 4,000,000 m, that's 4 micrometers. It goes for a corner, a point on a straight and either end, whether or not the two radii agree. So where you join two stretches of track, give the point that they share only once.
 
@@ -123,7 +125,8 @@ These hold for every path that `smooth` returns, and for the lap of every circui
 - From one end of a piece to the other, curvature changes by no more than `max_rate` times the length.
 - Every point was finite, none was repeated to within the limit above, and the radii, the rate and any spiral length were valid.
 - Each corner has a bend, and the path reaches that bend's greatest curvature. Every piece at that corner is one of the bend's spirals or its arc.
-- If you give a spiral length L, a bend's spirals are exactly L long wherever the rate allows it. That's where either 1 / radius or turn / L is at most `max_rate` × L.
+- A corner that turns by less than a thousandth of a radian has exactly the same spirals and arc, in length and curvature, with any spiral length as with none.
+- If you give a spiral length L, every other bend's spirals are exactly L long wherever the rate allows it. That's where either 1 / radius or turn / L is at most `max_rate` × L.
 
 These depend on how far rounding can move a number, so each is proved for a range.
 - **Steering never jumps.** Between any two distances, the curvature that `at` gives changes by no more than `max_rate` times their difference, plus a trillionth of the path's greatest curvature, or 10^-24 if that's more. That's for a length, a rate and curvatures up to 10^12.
@@ -131,9 +134,9 @@ These depend on how far rounding can move a number, so each is proved for a rang
 
 These are proved of the lengths and the curvature that are chosen for each bend, to within a trillionth. They're for turns of at least 10^-16 radians, radii and spiral lengths from 10^-12 to 10^12, and rates from 10^-24 to 10^12.
 - **A bend's spirals and arc add up to its whole turn,** in the right direction. That the path has each of them exactly once, and so makes that turn, is only tested.
-- **With no spiral length, no bend is wider than it has to be.** It steers at the full rate, and either reaches its corner's radius or has no arc.
-- With a spiral length L that the rate allows, a bend has no arc if its turn is at most L / radius. Otherwise it reaches its radius.
-- Where the rate doesn't allow L, the spirals are at least L long, and the bend is no wider than it has to be.
+- **With no spiral length, no bend is wider than it has to be.** It steers at the full rate, and either reaches its corner's radius or has no arc. With a spiral length, that still goes for a turn of under a thousandth of a radian.
+- At any larger turn, with a spiral length L that the rate allows, a bend has no arc if its turn is at most L / radius. Otherwise it reaches its radius.
+- Where the rate doesn't allow L at such a turn, the spirals are at least L long, and the bend is no wider than it has to be.
 
 These hold for the refusals that `smooth` gives, and for those of `smooth_circuit`.
 - The legs run end to end from the first point to the last, or once round a circuit, and each is as long as its points are apart.

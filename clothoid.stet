@@ -29,11 +29,16 @@ pub type Problem = problem.Problem
 pub type CircuitProblem = problem.CircuitProblem
 pub type Shortfall = problem.Shortfall
 
+// A corner that turns by fewer radians than this may be just a rounded point on a straight, where
+// spirals of a given length would take about that much from each leg.
+const min_turn_for_length = 0.001
+
 // Returns a path from the first point to the last, with a spiral, an arc and a second spiral in
 // each corner. There's a radius for each point but those two, so radii[0] is for points[1].
 // max_rate is the most that curvature may change in one unit of distance.
 // If there's a spiral_length, every spiral has it, except at a corner where that would break
-// max_rate. That corner gets the longer spirals that it would have without one.
+// max_rate, or that turns by less than a thousandth of a radian. Such a corner gets the bend that
+// it would have without one.
 pub fn smooth(points: [Point], radii: [F64], max_rate: F64, spiral_length: F64? = none) -> Path
     fails Problem {
   claim if succeeds { result.length > 0.0 and result.final_curvature() == 0.0 }
@@ -232,13 +237,14 @@ fn fit_bends(
   proved require every index in 1..legs.size { 0 <= legs[index].from - first < radii.size }
   proved require is_valid_spiral_length(spiral_length)
 
-  // With no spiral length, each bend is as tight as its own corner's radius allows, whatever the
-  // other radii are.
+  // With no spiral length, or at a corner of under a thousandth of a radian, each bend is as tight
+  // as its own corner's radius allows, whatever the other radii are.
   claim result.size == legs.size - 1
   claim every index, bend in result {
     spec leg = legs[index + 1]
     spec radius = radii[leg.from - first]
-    if spiral_length is none and is_in_range(leg.turn, radius, max_rate) {
+    if (spiral_length is none or leg.turn.abs() < 0.001)
+        and is_in_range(leg.turn, radius, max_rate) {
       bend.is_tightest(leg.turn, radius, max_rate)
     }
   }
@@ -246,20 +252,22 @@ fn fit_bends(
   // A spiral length never changes the bend at a corner of under a thousandth of a radian.
   claim every index, bend in result {
     spec leg = legs[index + 1]
-    if spiral_length is none or -0.001 < leg.turn < 0.001 {
+    if spiral_length is none or leg.turn.abs() < 0.001 {
       identical(bend, Bend.fit(leg.turn, radii[leg.from - first], max_rate))
     }
   }
 
-  // With one, each bend has spirals of that length wherever the rate allows, and makes its turn.
+  // Every other bend has spirals of that length wherever the rate allows, and makes its turn.
   claim if spiral_length is some(length) {
     every index, bend in result {
       spec leg = legs[index + 1]
       spec radius = radii[leg.from - first]
-      (if rate_allows(leg.turn, radius, max_rate, length) { bend.spiral_length == length })
-        and if is_in_range(leg.turn, radius, max_rate) and 1e-12 <= length <= 1e12 {
-          bend.suits_length(leg.turn, radius, max_rate, length)
-        }
+      if leg.turn.abs() >= 0.001 {
+        (if rate_allows(leg.turn, radius, max_rate, length) { bend.spiral_length == length })
+          and if is_in_range(leg.turn, radius, max_rate) and 1e-12 <= length <= 1e12 {
+            bend.suits_length(leg.turn, radius, max_rate, length)
+          }
+      }
     }
   }
 
@@ -271,8 +279,11 @@ fn fit_bends(
 
   legs[1..].map(leg => {
     radius = radii[leg.from - first]
-    length = spiral_length else return Bend.fit(leg.turn, radius, max_rate)
-    Bend.fit_to_length(leg.turn, radius, max_rate, length)
+    if spiral_length is some(length) and leg.turn.abs() >= min_turn_for_length {
+      Bend.fit_to_length(leg.turn, radius, max_rate, length)
+    } else {
+      Bend.fit(leg.turn, radius, max_rate)
+    }
   })
 }
 

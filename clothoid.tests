@@ -104,6 +104,15 @@ test "a slight turn drops the arc" {
   expect shapes(track) == [:straight, :spiral, :spiral, :straight]
 }
 
+test "a turn of just a thousandth of a radian gets the spiral length, and a float less doesn't" {
+  var legs = legs_of(through([(0.0, 0.0), (1000.0, 0.0), (2000.0, 1.0)]))
+  legs[1].turn = each(0.001, -0.001)
+  expect fit_bends(legs, [50.0], 0.0004, 60.0)[0].spiral_length == 60.0
+
+  legs[1].turn = legs[1].turn.nextafter(0.0)
+  expect fit_bends(legs, [50.0], 0.0004, 60.0) == fit_bends(legs, [50.0], 0.0004, none)
+}
+
 test "each bend reaches its own radius, whichever of them is the widest" {
   points = through([(0.0, 0.0), (900.0, 0.0), (900.0, 900.0), (0.0, 900.0), (0.0, 1800.0)])
   radii = [each(16.0, 64.0, 256.0), each(16.0, 64.0, 256.0), each(16.0, 64.0, 256.0)]

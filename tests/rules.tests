@@ -371,7 +371,12 @@ test "any numbers give a refusal or a whole path" (
 test "the largest and smallest numbers give a refusal or a whole path" {
   sizes = [5e-324, 1e-300, 1e-150, 1e-9, 1.0, 1e9, 1e150, 1e300, 1.7e308]
   size = each(sizes)
-  last = each(vec2(size, size), vec2(2.0 * size, 1e-12 * size), vec2(0.0, 1e-12 * size))
+  last = each(
+    vec2(size, size),
+    vec2(2.0 * size, 0.0011 * size),
+    vec2(2.0 * size, 1e-12 * size),
+    vec2(0.0, 1e-12 * size),
+  )
   points: List<Point> = [vec2(0.0, 0.0), vec2(size, 0.0), last]
   plan = Plan { points, radii: [each(sizes)], max_rate: each(sizes) }
   expect_refused_or_whole(plan)
