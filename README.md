@@ -72,6 +72,39 @@ Distance 0 is the start line. It's at point 0 if that's on a straight, which it 
 
 Lap 0 starts at distance 0, and lap -1 ends there. The start line belongs to the later lap and to its first piece. `F64(n) * circuit.lap.length` is always on lap n's start line, whichever way that product rounds.
 
+### Visiting each piece
+Rounding breaks two ways that look as if they'd work.
+- **Don't step by adding what's left of the piece that you're on.** Outside lap 0, what's left can be too small to add, and your loop never ends. On the circuit above, it sticks at 1545.5798859278725.
+- **Don't ask for `piece.curve.at(piece.end - piece.start)`,** on a circuit or a path. A piece's `end` is rounded up, so that distance can be just past its curve's length. You get none for 8 of the 16 pieces above.
+
+Loop over the laps and their pieces instead, and call `piece.curve.end()`, which always gives a pose.
+
+```stet
+import local/clothoid
+import math { tau }
+import vectors { vec2 }
+
+fn main() {
+  points = [vec2(0.0, 0.0), vec2(400.0, 0.0), vec2(400.0, 300.0), vec2(0.0, 300.0)]
+  circuit = clothoid.smooth_circuit(points, [50.0, 50.0, 50.0, 50.0], 0.0004)
+
+  for lap in 0..2 {
+    for piece in circuit.lap.pieces {
+      pose = piece.curve.end()
+
+      // A piece's distances and headings are lap 0's. Position and curvature repeat.
+      distance = F64(lap) * circuit.lap.length + piece.end
+      heading = pose.heading + F64(lap) * F64(circuit.whole_turns) * tau
+
+      position = "({pose.position.x.to_fixed(6)}, {pose.position.y.to_fixed(6)})"
+      Console.print("{distance.to_fixed(6)}: {position}, {heading.to_fixed(6)}, {pose.curvature}")
+    }
+  }
+}
+```
+
+That visits 32 pieces. The last ends at distance 2598.591524, at (76.857938, 0).
+
 ## One length for the spirals
 A wide bend needs only a very short spiral to keep to the rate. To have one length for the whole track, give `smooth` or `smooth_circuit` a `spiral_length`.
 

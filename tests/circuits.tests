@@ -192,6 +192,18 @@ test "curvature doesn't jump at distance 0, even after a spiral that's only a fl
   expect circuit.piece_at(-1e-20) == circuit.lap.pieces[15]
 }
 
+test "what's left of a piece can be too small to add, as README.md warns" {
+  (circuit, distance) = (fit(rectangle), 1545.5798859278725)
+  piece = circuit.piece_at(distance) else panic("it's within a billion laps")
+  left = piece.end - progress(circuit, distance).distance
+  expect left > 0.0 and distance + left == distance
+}
+
+test "a piece's end less its start can be off its curve, as README.md warns" {
+  pieces = fit(rectangle).lap.pieces
+  expect pieces.count(piece => piece.curve.at(piece.end - piece.start) is none) == 8
+}
+
 test "a far lap loses no digits of the distance into it" (far: i32) {
   circuit = fit(rectangle)
   distance = F64(far) * 600.1 + 0.5
