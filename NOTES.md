@@ -5,7 +5,7 @@
 
 ## Rules that must always hold
 1. The steering never jumps: curvature is continuous along the whole path, and is zero at both ends.
-2. No bend is tighter than the radius that I gave for it.
+2. No bend is tighter than the radius that I gave for it. If either of two very close points could be the corner, to within rounding, it may have either one's radius (README.md).
 3. Curvature never changes faster than I allowed.
 4. The pieces cover the path's length in order, with no gaps, so every distance along it has a pose.
 5. The path follows my polyline from its first point to its last, with no jump in position or heading.

@@ -35,6 +35,10 @@ Use any one unit of length. A heading is in radians from the x axis toward the y
 
 A point that the polyline runs straight through isn't a corner, and a bend may run past it. That allows for rounding, so a very slight turn among closely spaced points can count as straight. The path can then miss a point by up to about 2 × 10^-15 of the largest coordinate for each point on that straight. At map coordinates of 4,000,000 m, that's 7 nanometers a point, or 3.6 mm for a straight of 500,000 points.
 
+**A slight corner can get the radius of a very close point,** with no warning, since to within rounding either could be the corner. That can happen if the gap between them, times the turn in radians, is under about 2 × 10^-15 of the largest coordinate. At map coordinates of 4,000,000 m, that's 7 nanometers divided by the turn: a gap of 0.07 mm for a turn of 0.0001, or 7 mm for a turn of 0.000001. **Give both points the same radius to avoid it,** whichever side of the corner the close one is on. In a run of points that are each that close to the next, give it to them all.
+
+For example, take (499000, 4000000), (500000, 4000000), (500000.00005, 4000000.000000005), (501000, 4000000.1), with radii of 20,000 and 1 and a rate of 0.0004. The bend is at point 2, and tightens to a radius of 5,000. In reverse, or with both radii at 20,000, it keeps to 20,000.
+
 The polyline is open, so its first and last points aren't corners, even if they're the same point. For a closed loop, fit a circuit.
 
 ## Circuits
@@ -193,7 +197,7 @@ These hold on every lap of a circuit. Finding the right lap for a distance, and 
 - That the path's length is right. The proofs would allow a straight of the wrong length, or a piece whose `start` and `end` are farther apart than its curve is long.
 - Where a circuit's start line is, its whole turns, and that the pose doesn't jump there on any lap.
 - That starting a circuit's list at another point gives the same bends and length, or the same short legs, and that they're those of an open polyline.
-- How far a straight can miss a point that it runs through.
+- How far a straight can miss a point that it runs through, and how close a point has to be for a corner to get its radius.
 - That a polyline or a circuit that fits is accepted. The proofs would allow a wrong `:turns_back` or `:out_of_range`, or a wrong refusal of a larger `Clothoid`.
 - That adding the missing lengths is enough, apart from the slight turns and hairpins above, while adding a thousandth less than a leg lacks isn't. A missing length is for the angles as they are, so moving a point in a way that changes them needs another try.
 - Numbers outside the ranges above: that a track is the same when it's scaled by up to 2^400 either way.

@@ -151,6 +151,56 @@ test "a slight turn among 500,000 close points counts as straight, and is missed
   expect (pose(track, 1e5).position - after[0]).length() < 0.0036
 }
 
+// Returns the corner of a track's only bend, and the tightest radius in it.
+fn only_bend(track: Path) -> (Int?, F64) {
+  bend = track.pieces.filter(piece => piece.corner is not none)
+  expect bend.all(piece => piece.corner == bend[0].corner)
+  (bend[0].corner, (1.0 / bend[0].curve.end_curvature.abs()).round())
+}
+
+test "a slight corner can get the radius of a very close point, unless they have the same one" {
+  points = through([
+    (499_000.0, 4e6),
+    (500_000.0, 4e6),
+    (500_000.000_05, 4_000_000.000_000_005),
+    (501_000.0, 4_000_000.1),
+  ])
+
+  expect only_bend(smooth(points, [20_000.0, 1.0], 0.0004)) == (2, 5000.0)
+  expect only_bend(smooth(points.reversed(), [1.0, 20_000.0], 0.0004)) == (2, 20_000.0)
+  expect only_bend(smooth(points, [20_000.0, 20_000.0], 0.0004)) == (2, 20_000.0)
+  expect only_bend(smooth(points.reversed(), [20_000.0, 20_000.0], 0.0004)) == (2, 20_000.0)
+}
+
+test "a corner moves to the next point only if their gap times the turn is within 8 roundings" (
+  place: (i8, i8),
+  heading: i8,
+) {
+  corner = vec2(F64(place.0), F64(place.1)).scale(each(1.0, 1e5))
+  turn = each(1e-7, 1e-5, 1e-4, 9e-4) * each(1.0, -1.0)
+  before = vec2(F64(heading).cos(), F64(heading).sin())
+  after = before.rotate(vec2(turn.cos(), turn.sin()))
+  first = corner - before.scale(1000.0)
+  rounding = F64.epsilon() * max(first.max_abs_component(), corner.max_abs_component())
+
+  (roundings, bend) = each((7.0, (some(2), 1e6)), (9.5, (some(1), 2e6)))
+  close = corner + after.scale(roundings * rounding / turn.abs())
+  points = [first, corner, close, corner + after.scale(1000.0)]
+  expect only_bend(smooth(points, [2e6, 1e6], 0.0004)) == bend
+}
+
+test "on a circuit, a slight corner can get the radius of a close point before it" {
+  points = through([(0.0, 1000.0), (-1e-13, 5e-9), (0.0, 0.0), (0.1, -1000.0), (900.0, 0.0)])
+  lap = smooth_circuit(points, [50.0, 1.0, 20_000.0, 50.0, 50.0], 0.0004).lap
+  expect lap.pieces.any(piece => piece.corner == 1) and lap.pieces.all(piece => piece.corner != 2)
+}
+
+test "a slight corner can pass along a run of close points, and get the radius of the last" {
+  run: List<Point> = List.filled_by(10, at => vec2(5e5 + 5e-5 * F64(at), 4e6 + 5e-9 * F64(at)))
+  points = through([(499_000.0, 4e6)]) + run + through([(501_000.0, 4_000_000.1)])
+  expect only_bend(smooth(points, List.filled(9, 20_000.0) + [1.0], 0.0004)) == (10, 5000.0)
+}
+
 test "a polyline that ends where it began has no bend there" {
   points = through([(0.0, 0.0), (300.0, 0.0), (300.0, 300.0), (0.0, 0.0)])
   corners = smooth(points, [10.0, 10.0], 0.01).pieces.map(piece => piece.corner)
