@@ -129,7 +129,7 @@ With the two exceptions below, both spirals of each bend have that length, and t
 
 **A corner that turns by less than a thousandth of a radian, either way, gets exactly the bend that it would have with no spiral length.** That's about 0.057°, or a millimeter in a meter. So a straight whose points are given to the nearest millimeter gets no full-size bends, if they're at least 3 m apart. Such a point is still a corner. It keeps to its radius and the rate, and no other bend may run past it.
 
-**`max_rate` still holds, and comes first.** Where spirals of your length would change curvature faster than that, the corner gets the longer spirals that it would have with no spiral length. At a rate of 0.0004, a right angle of radius 40 gets spirals of 62.5, even if you ask for 60. To have your length L at every corner of a thousandth of a radian or more, give a `max_rate` of more than 1 / (R × L), where R is your smallest radius.
+**`max_rate` still holds, and comes first.** Where spirals of your length would change curvature faster than that, the corner gets the longer spirals that it would have with no spiral length. There's no refusal, and its pieces show the length that it got. At a rate of 0.0004, a right angle of radius 40 gets spirals of 62.5, even if you ask for 60. To have your length L at every corner of a thousandth of a radian or more, give a `max_rate` of more than 1 / (R × L), where R is your smallest radius.
 
 ## Refusals
 `smooth` fails with a `Problem`, and never shrinks a radius to make a bend fit. Indexes are into `points`.

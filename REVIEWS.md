@@ -1,4 +1,5 @@
 # Reviews
+The owner has since settled all five questions in the reviews at aec5718 and b6cec3f. NOTES.md and README.md have the rules.
 
 ## 2027-01-08, at aec5718
 No bug found.

@@ -82,6 +82,14 @@ test "only a corner that's too tight for the rate gets longer spirals" {
   expect lengths(track, :spiral) == [60.0, 60.0, 62.5, 62.5]
 }
 
+test "where the rate wins, there's no refusal, and the pieces show the longer spirals" {
+  points = through([(0.0, 0.0), (100.0, 0.0), (100.0, 100.0)])
+  track = smooth(points, [20.0], rate, spiral_length: 20.0)
+  expect shapes(track) == [:straight, :spiral, :spiral, :straight]
+  expect to_six_places(lengths(track, :spiral)) == ["62.665707", "62.665707"]
+  expect is_about(track.length, 176.119353)
+}
+
 test "a spiral length that's too short for every corner changes nothing" {
   points = through(right_angle)
   expect smooth(points, [50.0], rate, spiral_length: each(49.9, 1.0, 5e-324)).pieces
