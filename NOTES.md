@@ -18,9 +18,9 @@
 ## Other rules
 - If I give a spiral length, both spirals of each bend have it, unless that would break rule 3 or rule 13. The arc has the corner's radius and makes the rest of the turn. There's no arc if the turn is no more than the length divided by the radius.
 - Where my spiral length would break the rate, the rate wins. That corner alone gets the longer spirals that it would have with no spiral length. There's no refusal, and its pieces show the length that it got.
-- Short legs, their missing lengths and a circuit's start line go by the bends that I get, including any whose spirals those two rules have made longer or shorter.
+- Short legs, their missing lengths and a circuit's start line go by the bends that I get, including any whose spirals rules 3 and 13 have made longer or shorter.
 - A spiral length that isn't positive and finite is refused even if there are no corners. That comes straight after a bad rate, and before short legs.
-- A missing length is overstated by a billionth of the length that the leg needs, or by 8 roundings of its points' largest coordinate if that's more, to allow for the rounding of the moved points. Rounding can change a turn of under 20° or over 160° by more than that covers, and the leg is then refused again by a tiny length, or by up to the spiral length if that takes the turn up to a thousandth of a radian. So a slight turn may need several tries. Whether a leg fits is decided with no margin.
+- A missing length is overstated by a billionth of the length that the leg needs, or by 8 roundings of its points' largest coordinate if that's more, to allow for the rounding of the moved points. Rounding can change a turn of under 20° or over 160° by more than that covers, and the leg is then refused again by a tiny length, or by about the spiral length if rounding takes the turn up to a thousandth of a radian. So a slight turn may need several tries. Whether a leg fits is decided with no margin.
 - Bends may touch, with no straight between them, and a bend may start on the first point or end on the last.
 - A point counts as being on a straight line if it's off it by no more than a few roundings of the coordinates there. That's 8 near an end of the line and 4 at its middle, where a rounding is 2^-52 of the largest coordinate of the line's ends. Its radius isn't used, but still has to be valid.
 - Each point is judged against the line from the last corner to a later point, and not against the finished leg. That can lose a very slight turn (README.md), but false corners in a straight would hurt more.
