@@ -1,11 +1,6 @@
 import math { pi }
 import vectors { vec2 }
-
-fn through(pairs: [(F64, F64)]) -> List<Point> { pairs.map(((x, y)) => vec2(x, y)) }
-
-fn shapes(track: Path) -> List<Shape> { track.pieces.map(piece => piece.shape()) }
-
-fn pose(track: Path, distance: F64) -> Pose { track.at(distance) else panic("it's on the path") }
+import ./tests/helpers { pose, shapes, through, toward }
 
 // A right angle with a radius of 100 and a rate of 0.0002 takes this much from each leg. The figure
 // comes from summing the Fresnel series in exact fractions.
@@ -178,8 +173,8 @@ test "a corner moves to the next point only if their gap times the turn is withi
 ) {
   corner = vec2(F64(place.0), F64(place.1)).scale(each(1.0, 1e5))
   turn = each(1e-7, 1e-5, 1e-4, 9e-4) * each(1.0, -1.0)
-  before = vec2(F64(heading).cos(), F64(heading).sin())
-  after = before.rotate(vec2(turn.cos(), turn.sin()))
+  before = toward(F64(heading))
+  after = before.rotate(toward(turn))
   first = corner - before.scale(1000.0)
   rounding = F64.epsilon() * max(first.max_abs_component(), corner.max_abs_component())
 

@@ -1,6 +1,7 @@
 import vectors { vec2 }
+import ./tests/helpers { through, toward }
 
-fn legs_through(pairs: [(F64, F64)]) -> List<Leg> { legs_of(pairs.map(((x, y)) => vec2(x, y))) }
+fn legs_through(pairs: [(F64, F64)]) -> List<Leg> { legs_of(through(pairs)) }
 
 test "a left turn is positive, and a right turn is negative" {
   legs = legs_through([(0.0, 0.0), (4.0, 0.0), (4.0, 3.0), (9.0, 3.0)])
@@ -45,7 +46,7 @@ test "points within a rounding of a line are one leg, from either end" (
   heading: i8,
   offsets: List<i8>,
 ) {
-  along = vec2(F64(heading).cos(), F64(heading).sin())
+  along = toward(F64(heading))
   first = vec2(F64(start.0), F64(start.1))
   last = first + along.scale(F64(offsets.size) + each(1.0, 1e3, 1e6))
   rounding = F64.epsilon() * max(first.max_abs_component(), last.max_abs_component())
@@ -63,9 +64,7 @@ test "points within a rounding of a line are one leg, from either end" (
 
 test "a straight that's made by adding up a thousand steps is one leg" (heading: i8) {
   var points: List<Point> = [vec2(-310.5, 77.7)]
-  for index in 0..1000 {
-    points.push(points[index] + vec2(F64(heading).cos(), F64(heading).sin()))
-  }
+  for index in 0..1000 { points.push(points[index] + toward(F64(heading))) }
 
   expect legs_of(points).size == 1
 }
@@ -91,7 +90,7 @@ test "a polyline turns back if it returns to within rounding of its line, and on
   heading: i8,
   back: u8,
 ) {
-  along = vec2(F64(heading).cos(), F64(heading).sin())
+  along = toward(F64(heading))
   first = vec2(F64(start.0) * 100.1, F64(start.1) / 7.0)
   tip = first + along.scale(300.0)
   rounding = F64.epsilon() * max(first.max_abs_component(), tip.max_abs_component())
@@ -149,7 +148,7 @@ test "a polyline that can't be followed is refused, and the point is named" {
   expect legs_through([(-1e308, 0.0), (1e308, 0.0)]) fails :out_of_range
 }
 
-fn lap_through(pairs: [(F64, F64)]) -> List<Leg> { lap_legs_of(pairs.map(((x, y)) => vec2(x, y))) }
+fn lap_through(pairs: [(F64, F64)]) -> List<Leg> { lap_legs_of(through(pairs)) }
 
 // Returns a circuit's corners in order, as they're found when its list starts at another point.
 fn corners_from(points: [Point], start: Int) -> List<Int> {

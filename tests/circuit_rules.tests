@@ -1,19 +1,18 @@
 // Tries the rules in NOTES.md on generated circuits, through what a user can call.
-import clothoid { Circuit, Piece, Point, Pose, Shortfall, smooth, smooth_circuit }
+import clothoid { Clothoid, Point, Shortfall, smooth }
 import math { pi, tau }
 import vectors { vec2 }
+import ./helpers { Plan, bend_at, circuit_pose, toward }
 
 // A place on a small grid, where straights, crossings and reversals are common.
 data Cell { x: Int where 0 <= it <= 6, y: Int where 0 <= it <= 6, radius: u8 }
-
-data Plan { points: List<Point>, radii: List<F64>, max_rate: F64, spiral_length: F64? = none }
 
 // This length is too short for the rate at the tighter corners.
 const spiral_lengths: List<F64?> = [none, 12.0]
 
 // Slants the grid, so that its straights are only straight to within rounding.
-fn plan_of(cells: [Cell], spacing: F64, slant: i8, spiral_length: F64? = none) -> Plan {
-  across = vec2(F64(slant).cos(), F64(slant).sin()).scale(spacing)
+fn plan_on_grid(cells: [Cell], spacing: F64, slant: i8, spiral_length: F64? = none) -> Plan {
+  across = toward(F64(slant)).scale(spacing)
   points: List<Point> = cells.map(cell => vec2(F64(cell.x - 2), F64(cell.y + 1)).rotate(across))
   Plan {
     points,
@@ -26,19 +25,8 @@ fn plan_of(cells: [Cell], spacing: F64, slant: i8, spiral_length: F64? = none) -
 // Even the sharpest turns on the grid have room at this spacing.
 const roomy = 10_000.0
 
-fn Plan.fit(self) -> Circuit { smooth_circuit(@points, @radii, @max_rate, @spiral_length) }
-
 fn Plan.started_at(self, at: Int) -> Plan {
   Plan { ..self, points: @points[at..] + @points[..at], radii: @radii[at..] + @radii[..at] }
-}
-
-fn Plan.shortfalls(self) -> List<Shortfall> {
-  _ = @fit() catch :too_close(shortfalls) { return shortfalls }
-  []
-}
-
-fn pose(circuit: Circuit, distance: F64) -> Pose {
-  circuit.at(distance) else panic("it's in range")
 }
 
 // The grid's whole numbers say exactly what each point is.
@@ -73,15 +61,15 @@ fn mended(cells: [Cell]) -> List<Cell> {
 }
 
 fn expect_follows_grid(cells: [Cell], slant: i8) {
-  (plan, kinds) = (plan_of(cells, roomy, slant), kinds_of(cells))
+  (plan, kinds) = (plan_on_grid(cells, roomy, slant), kinds_of(cells))
   if cells.size < 3 {
-    expect plan.fit() fails :too_few_points
+    expect plan.smooth_circuit() fails :too_few_points
   } else if kinds.find(:repeat) is some(at) {
-    expect plan.fit() fails :repeated_point(named) and named == at
+    expect plan.smooth_circuit() fails :repeated_point(named) and named == at
   } else if kinds.find(:reversal) is some(at) {
-    expect plan.fit() fails :turns_back(named) and named == at
+    expect plan.smooth_circuit() fails :turns_back(named) and named == at
   } else {
-    circuit = plan.fit()
+    circuit = plan.smooth_circuit()
     turned = kinds.sum(kind => if kind is :corner(turn) { turn } else { 0.0 })
     expect (F64(circuit.whole_turns) * tau).is_near(turned, 1e-9)
     for at, kind in kinds {
@@ -95,15 +83,11 @@ test "corners, whole turns and refusals are those of the grid" (cells: List<Cell
   expect_follows_grid(mended(cells), slant)
 }
 
-fn bend_at(pieces: [Piece], corner: Int) -> List<Piece> {
-  pieces.filter(piece => piece.corner == corner)
-}
-
 // Headings can differ by whole turns, since they're counted from the start line.
-fn expect_same_bend(bend: [Piece], other: [Piece]) {
+fn expect_same_bend(bend: [Clothoid], other: [Clothoid]) {
   expect bend.size == other.size
-  for index, piece in bend {
-    (curve, same) = (piece.curve, other[index].curve)
+  for index, curve in bend {
+    same = other[index]
     expect curve.length == same.length and curve.end_curvature == same.end_curvature
     expect (curve.start.position - same.start.position).length() < 1e-9
     expect ((curve.start.heading - same.start.heading) / 2.0).sin().abs() < 1e-12
@@ -111,18 +95,18 @@ fn expect_same_bend(bend: [Piece], other: [Piece]) {
 }
 
 test "each corner gets the bend that it would in an open polyline" (cells: List<Cell>, slant: i8) {
-  plan = plan_of(mended(cells), roomy, slant, each(spiral_lengths))
+  plan = plan_on_grid(mended(cells), roomy, slant, each(spiral_lengths))
   radii = plan.radii + plan.radii + plan.radii
   points = plan.points + plan.points + plan.points
   thrice = smooth(points, radii[1..radii.size - 1], plan.max_rate, plan.spiral_length)
-  lap = plan.fit().lap
+  lap = plan.smooth_circuit().lap
   for at in 0..plan.points.size {
-    expect_same_bend(bend_at(lap.pieces, at), bend_at(thrice.pieces, plan.points.size + at))
+    expect_same_bend(bend_at(lap, at), bend_at(thrice, plan.points.size + at))
   }
 }
 
 test "the short legs are those of an open polyline's middle lap" (cells: List<Cell>, slant: i8) {
-  plan = plan_of(mended(cells), each(5.0, 30.0), slant, each(spiral_lengths))
+  plan = plan_on_grid(mended(cells), each(5.0, 30.0), slant, each(spiral_lengths))
   (size, radii) = (plan.points.size, plan.radii + plan.radii + plan.radii + plan.radii)
   points = plan.points + plan.points + plan.points + plan.points
   _ = smooth(
@@ -132,12 +116,12 @@ test "the short legs are those of an open polyline's middle lap" (cells: List<Ce
     plan.spiral_length,
   ) catch :too_close(shortfalls) {
     middle = shortfalls.filter(shortfall => shortfall.from / size == 1)
-    expect plan.shortfalls()
+    expect plan.circuit_shortfalls()
       == middle.map(leg => Shortfall { ..leg, from: leg.from % size, to: leg.to % size })
     return
   }
 
-  expect plan.fit() succeeds
+  expect plan.smooth_circuit() succeeds
 }
 
 test "starting the list at another point changes no bend, length or short leg" (
@@ -145,25 +129,22 @@ test "starting the list at another point changes no bend, length or short leg" (
   slant: i8,
   pick: u8,
 ) {
-  plan = plan_of(mended(cells), each(30.0, 100.0, roomy), slant, each(spiral_lengths))
+  plan = plan_on_grid(mended(cells), each(30.0, 100.0, roomy), slant, each(spiral_lengths))
   size = plan.points.size
   start = Int(pick) % size
   moved = plan.started_at(start)
-  moved_back = moved.shortfalls().map(leg => {
+  moved_back = moved.circuit_shortfalls().map(leg => {
     Shortfall { ..leg, from: (leg.from + start) % size, to: (leg.to + start) % size }
   })
 
-  expect moved_back.sorted_by(leg => leg.from) == plan.shortfalls()
+  expect moved_back.sorted_by(leg => leg.from) == plan.circuit_shortfalls()
   if not moved_back.is_empty() { return }
 
-  (circuit, other) = (plan.fit(), moved.fit())
+  (circuit, other) = (plan.smooth_circuit(), moved.smooth_circuit())
   expect other.whole_turns == circuit.whole_turns
   expect other.lap.length.is_near(circuit.lap.length, 1e-13 * circuit.lap.length)
   for at in 0..size {
-    expect_same_bend(
-      bend_at(other.lap.pieces, at),
-      bend_at(circuit.lap.pieces, (at + start) % size),
-    )
+    expect_same_bend(bend_at(other.lap, at), bend_at(circuit.lap, (at + start) % size))
   }
 }
 
@@ -178,12 +159,12 @@ test "the start line is as near to point 0 as its leg's bends allow" (
   cells: List<Cell>,
   slant: i8,
 ) {
-  var plan = plan_of(mended(cells), roomy, slant, each(spiral_lengths))
+  var plan = plan_on_grid(mended(cells), roomy, slant, each(spiral_lengths))
   if each(false, true) {
     plan = plan.started_on_leg(each(1e-6, 1e-4, 0.4, 0.9999, 0.999_999))
   }
 
-  circuit = plan.fit()
+  circuit = plan.smooth_circuit()
   bends = circuit.lap.pieces.filter(piece => piece.corner is not none)
   (leaving, entering) = (bends[bends.size - 1], bends[0])
 
@@ -195,7 +176,7 @@ test "the start line is as near to point 0 as its leg's bends allow" (
   from = leaving.curve.end().position
   span = entering.curve.start.position - from
   fraction = ((plan.points[0] - from).dot(span) / span.dot(span)).clamp(0.0, 1.0)
-  start = pose(circuit, 0.0)
+  start = circuit_pose(circuit, 0.0)
   expect (start.position - (from + span.scale(fraction))).length() < 1e-9
   expect start.heading.abs() <= pi and start.curvature == 0.0
 }
@@ -204,9 +185,9 @@ test "a pose never jumps, at the start line or any other join, on any lap" (
   cells: List<Cell>,
   slant: i8,
 ) {
-  var plan = plan_of(mended(cells), roomy, slant, each(spiral_lengths))
+  var plan = plan_on_grid(mended(cells), roomy, slant, each(spiral_lengths))
   if each(false, true) { plan = plan.started_on_leg(each(1e-6, 0.4, 0.999_999)) }
-  circuit = plan.fit()
+  circuit = plan.smooth_circuit()
   line = each(0.0, 1.0, -1.0, 3.0, -777.0, 999_999_998.0) * circuit.lap.length
   for piece in circuit.lap.pieces {
     join = line + piece.start
@@ -215,7 +196,7 @@ test "a pose never jumps, at the start line or any other join, on any lap" (
       (join, join.nextafter(1e300)),
       (join - 0.1, join + 0.1),
     ] {
-      (here, next) = (pose(circuit, from), pose(circuit, to))
+      (here, next) = (circuit_pose(circuit, from), circuit_pose(circuit, to))
 
       // The float that's nearest to a start line counts as on it (NOTES.md).
       step = (to - from) * if from == line or to == line { 1.5 } else { 1.0 }
@@ -229,11 +210,11 @@ test "a pose never jumps, at the start line or any other join, on any lap" (
 
 // A circuit that's accepted has to close, whatever the scale of its numbers.
 fn expect_refused_or_closed(plan: Plan) {
-  circuit = plan.fit() catch _ { return }
-  largest = plan.points.map(point => point.max_abs_component()).max() else panic("there are points")
-  var reached = pose(circuit, -5e-324).position
+  circuit = plan.smooth_circuit() catch _ { return }
+  largest = plan.largest_coordinate()
+  var reached = circuit_pose(circuit, -5e-324).position
   for piece in circuit.lap.pieces {
-    gap = pose(circuit, piece.start).position - reached
+    gap = circuit_pose(circuit, piece.start).position - reached
     expect gap.max_abs_component() <= 1e-13 * largest + 1e-300
     reached = piece.curve.end().position
   }

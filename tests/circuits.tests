@@ -1,32 +1,17 @@
 // Fits the circuits whose answers are known, through what a user can call.
-import clothoid { Circuit, Point, Pose, Progress, smooth, smooth_circuit }
+import clothoid { Circuit, Pose, Progress, smooth, smooth_circuit }
 import math { tau }
 import vectors { vec2 }
+import ./helpers { circuit_of, expect_pose, is_about, rate, rectangle, through }
 
-const rate = 0.0004
-const rectangle = [(0.0, 0.0), (400.0, 0.0), (400.0, 300.0), (0.0, 300.0)]
 const clockwise = [(0.0, 0.0), (0.0, 300.0), (400.0, 300.0), (400.0, 0.0)]
 const eight = [(0.0, 0.0), (300.0, 300.0), (300.0, -300.0), (-300.0, 300.0), (-300.0, -300.0)]
 
-fn through(pairs: [(F64, F64)]) -> List<Point> { pairs.map(((x, y)) => vec2(x, y)) }
-
-fn fit(pairs: [(F64, F64)]) -> Circuit {
-  smooth_circuit(through(pairs), List.filled(pairs.size, 50.0), rate)
-}
-
 // Returns the rectangle with a point on its first side as point 0.
-fn started_at(x: F64) -> Circuit { fit([(x, 0.0)] + rectangle[1..] + rectangle[..1]) }
-
-fn is_about(number: F64, rounded: F64) -> Bool { number.is_near(rounded, 5e-7) }
-
-fn expect_pose(found: Pose?, x: F64, y: F64, heading: F64, curvature: F64 = 0.0) {
-  pose = found else panic("there's a pose")
-  expect is_about(pose.position.x, x) and is_about(pose.position.y, y)
-  expect is_about(pose.heading, heading) and is_about(pose.curvature, curvature)
-}
+fn started_at(x: F64) -> Circuit { circuit_of([(x, 0.0)] + rectangle[1..] + rectangle[..1]) }
 
 test "a lap starts where the bend at point 0 ends" {
-  circuit = fit(rectangle)
+  circuit = circuit_of(rectangle)
   pieces = circuit.lap.pieces
   expect is_about(circuit.lap.length, 1299.295762) and circuit.whole_turns == 1
   expect pieces.map(piece => piece.corner)
@@ -57,7 +42,7 @@ test "a bend that runs past point 0 moves the start line to its end on that leg"
 }
 
 // Returns how much of each leg a right angle takes, to the last bit.
-fn setback() -> F64 { fit(rectangle).lap.pieces[0].curve.start.position.x }
+fn setback() -> F64 { circuit_of(rectangle).lap.pieces[0].curve.start.position.x }
 
 test "a point 0 that's just where a bend ends leaves no sliver of a straight" {
   x = each(setback(), 400.0 - setback())
@@ -69,7 +54,7 @@ test "if two bends touch, the start line is where they meet" {
   side = 2.0 * setback()
   square = [(side, 0.0), (side, side), (0.0, side), (0.0, 0.0)]
   first = each(0.0, 1.0, setback(), 150.0)
-  lap = fit([(first, 0.0)] + square[..if first == 0.0 { 3 } else { 4 }]).lap
+  lap = circuit_of([(first, 0.0)] + square[..if first == 0.0 { 3 } else { 4 }]).lap
   expect lap.pieces.size == 12 and lap.pieces[0].corner == 1
   expect lap.at(0.0) == Pose { position: vec2(setback(), 0.0) }
 }
@@ -89,13 +74,13 @@ test "a circuit fits even if the middle of a leg is in a bend" {
 }
 
 test "a circuit can go either way round, cross itself, or go round twice" {
-  expect fit(clockwise).whole_turns == -1
-  expect fit(eight).whole_turns == 0 and is_about(fit(eight).lap.length, 2364.385354)
-  expect fit(rectangle[..] + rectangle[..]).whole_turns == 2
+  expect circuit_of(clockwise).whole_turns == -1
+  expect circuit_of(eight).whole_turns == 0 and is_about(circuit_of(eight).lap.length, 2364.385354)
+  expect circuit_of(rectangle[..] + rectangle[..]).whole_turns == 2
 }
 
 fn expect_short(pairs: [(F64, F64)], legs: [(Int, Int)]) {
-  expect fit(pairs) fails :too_close(shortfalls)
+  expect circuit_of(pairs) fails :too_close(shortfalls)
     and shortfalls.map(shortfall => (shortfall.from, shortfall.to)) == legs
     and shortfalls.all(shortfall => is_about(shortfall.missing, 3.715876))
 }
@@ -128,8 +113,8 @@ test "a circuit's faults are refused in the same order as a polyline's" {
 
 test "a lap that's too long for a float is refused" {
   square = [(0.0, 0.0), (3e307, 0.0), (3e307, 3e307), (0.0, 3e307)]
-  expect fit(square) succeeds
-  expect fit(square[..] + square[..]) fails :out_of_range
+  expect circuit_of(square) succeeds
+  expect circuit_of(square[..] + square[..]) fails :out_of_range
 }
 
 fn progress(circuit: Circuit, distance: F64) -> Progress {
@@ -137,7 +122,7 @@ fn progress(circuit: Circuit, distance: F64) -> Progress {
 }
 
 test "a negative distance is on an earlier lap" {
-  circuit = fit(rectangle)
+  circuit = circuit_of(rectangle)
   expect_pose(circuit.at(-10.0), 66.858338, 0.066665, -0.02, 0.004)
   expect progress(circuit, -10.0).lap == -1
   expect is_about(progress(circuit, -10.0).distance, 1289.295762)
@@ -145,18 +130,18 @@ test "a negative distance is on an earlier lap" {
 }
 
 test "the heading keeps counting by each lap's whole turns" {
-  circuit = fit(rectangle)
+  circuit = circuit_of(rectangle)
   expect_pose(circuit.at(3000.0), 400.0, 103.442474, 14.137167)
   expect progress(circuit, 3000.0).lap == 2
   expect is_about(progress(circuit, 3000.0).distance, 401.408476)
 
-  expect_pose(fit(clockwise).at(1400.0), 0.0, 177.562176, -4.712389)
-  expect_pose(fit(eight).at(-10_000.0), -300.0, -48.637756, -1.570796)
-  expect progress(fit(eight), -10_000.0).lap == -5
+  expect_pose(circuit_of(clockwise).at(1400.0), 0.0, 177.562176, -4.712389)
+  expect_pose(circuit_of(eight).at(-10_000.0), -300.0, -48.637756, -1.570796)
+  expect progress(circuit_of(eight), -10_000.0).lap == -5
 }
 
 test "the start line belongs to the later lap, and to its first piece" {
-  circuit = fit(rectangle)
+  circuit = circuit_of(rectangle)
   expect_pose(circuit.at(circuit.lap.length), 76.857938, 0.0, 6.283185)
 
   for lap in List.filled_by(100, index => index - 50)
@@ -169,7 +154,7 @@ test "the start line belongs to the later lap, and to its first piece" {
 }
 
 test "a float to either side of a start line is on that side's lap" (far: i16) {
-  circuit = fit(rectangle)
+  circuit = circuit_of(rectangle)
   lap = Int(far) * each(0, 1, 30_001)
   line = F64(lap) * circuit.lap.length
   (before, after) = (line.nextafter(-1e300), line.nextafter(1e300))
@@ -179,7 +164,7 @@ test "a float to either side of a start line is on that side's lap" (far: i16) {
 }
 
 test "a distance that's barely negative has the pose of distance 0, and is still on lap -1" {
-  circuit = fit(rectangle)
+  circuit = circuit_of(rectangle)
   expect_pose(circuit.at(-1e-20), 76.857938, 0.0, 0.0)
   expect progress(circuit, -1e-20).lap == -1
   expect progress(circuit, -1e-20).distance < circuit.lap.length
@@ -193,26 +178,26 @@ test "curvature doesn't jump at distance 0, even after a spiral that's only a fl
 }
 
 test "what's left of a piece can be too small to add, as README.md warns" {
-  (circuit, distance) = (fit(rectangle), 1545.5798859278725)
+  (circuit, distance) = (circuit_of(rectangle), 1545.5798859278725)
   piece = circuit.piece_at(distance) else panic("it's within a billion laps")
   left = piece.end - progress(circuit, distance).distance
   expect left > 0.0 and distance + left == distance
 }
 
 test "a piece's end less its start can be off its curve, as README.md warns" {
-  pieces = fit(rectangle).lap.pieces
+  pieces = circuit_of(rectangle).lap.pieces
   expect pieces.count(piece => piece.curve.at(piece.end - piece.start) is none) == 8
 }
 
 test "a far lap loses no digits of the distance into it" (far: i32) {
-  circuit = fit(rectangle)
+  circuit = circuit_of(rectangle)
   distance = F64(far) * 600.1 + 0.5
   expect progress(circuit, distance).distance == distance.floor_mod(circuit.lap.length)
   expect F64(progress(circuit, distance).lap) == (distance / circuit.lap.length).floor()
 }
 
 test "there's no answer past a billion laps, or for a distance that isn't finite" {
-  circuit = fit(rectangle)
+  circuit = circuit_of(rectangle)
   just_past = (1e9 * circuit.lap.length).nextafter(2e12)
   distance = each(just_past, 2e12, 1.7e308, F64.infinity(), F64.nan()) * each(1.0, -1.0)
   expect circuit.at(distance) is none and circuit.piece_at(distance) is none
@@ -220,7 +205,7 @@ test "there's no answer past a billion laps, or for a distance that isn't finite
 }
 
 test "every finite distance has a pose if a billion laps are too long for a float" {
-  circuit = fit([(0.0, 0.0), (3e307, 0.0), (3e307, 3e307), (0.0, 3e307)])
+  circuit = circuit_of([(0.0, 0.0), (3e307, 0.0), (3e307, 3e307), (0.0, 3e307)])
   expect circuit.at(each(F64.max_value(), -F64.max_value())) is some(pose)
     and pose.position.is_finite()
   expect progress(circuit, -F64.max_value()).lap == -2

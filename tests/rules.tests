@@ -2,16 +2,13 @@
 import clothoid { Path, Piece, Point, Pose, Shortfall, smooth }
 import math { pi }
 import vectors { vec2 }
+import ./helpers { Plan, bend_at, pose, toward }
 
 // A turn at a corner, and the leg after it. Turns go up to nearly a half circle each way.
 data Move { turn: i8, radius: u8, length: u8 }
 
-data Plan { points: List<Point>, radii: List<F64>, max_rate: F64, spiral_length: F64? = none }
-
 // The shorter length is too short for the rate at many corners, and the longer one at very few.
 const spiral_lengths: List<F64?> = [none, 1.0, 40.0]
-
-fn toward(heading: F64) -> Point { vec2(heading.cos(), heading.sin()) }
 
 // Turns are never 0, so that every point but the ends is a corner.
 fn Move.angle(self) -> F64 { (F64(@turn) + 0.5) * pi / 130.0 }
@@ -30,13 +27,6 @@ fn plan_of(moves: [Move], rate: u8, extra: [F64], spiral_length: F64? = none) ->
   Plan { points, radii, max_rate: 0.001 * (F64(rate) + 1.0), spiral_length }
 }
 
-fn Plan.smooth(self) -> Path { smooth(@points, @radii, @max_rate, @spiral_length) }
-
-fn Plan.shortfalls(self) -> List<Shortfall> {
-  _ = @smooth() catch :too_close(shortfalls) { return shortfalls }
-  []
-}
-
 // Returns a plan whose legs were lengthened by a fraction of what they were said to lack.
 fn lengthened(moves: [Move], rate: u8, fraction: F64, spiral_length: F64? = none) -> Plan {
   var extra = List.filled(moves.size + 1, 0.0)
@@ -46,8 +36,6 @@ fn lengthened(moves: [Move], rate: u8, fraction: F64, spiral_length: F64? = none
 
   plan_of(moves, rate, extra, spiral_length)
 }
-
-fn pose(track: Path, distance: F64) -> Pose { track.at(distance) else panic("it's on the path") }
 
 test "adding the missing lengths is enough" (moves: List<Move>, rate: u8) {
   expect lengthened(moves, rate, 1.0, each(spiral_lengths)).shortfalls() == []
@@ -169,7 +157,7 @@ test "each bend has the given spirals, unless the rate needs longer ones" (
       [length, angle * radius - length, length]
     }
 
-    bend = track.pieces.filter(piece => piece.corner == index + 1).map(piece => piece.curve)
+    bend = bend_at(track, index + 1)
     expect bend.size == expected.size
     for at, curve in bend { expect curve.length.is_near(expected[at], 1e-9) }
 
@@ -228,10 +216,6 @@ test "points along a leg don't change what it lacks" (
   expect stopping.shortfalls() == plan.shortfalls().map(shortfall => {
     Shortfall { ..shortfall, from: moved_to[shortfall.from], to: moved_to[shortfall.to] }
   })
-}
-
-fn Plan.largest_coordinate(self) -> F64 {
-  @points.flat_map(point => [point.x.abs(), point.y.abs()]).max() else panic("there are points")
 }
 
 test "a second copy of any point is refused within the limit, and only then" (

@@ -1,8 +1,7 @@
 // Tries a spiral length on generated tracks whose points are barely off their straights.
-import clothoid { Clothoid, Path, Point, smooth, smooth_circuit }
+import clothoid { Path, Point, smooth, smooth_circuit }
 import vectors { vec2 }
-
-const rate = 0.0004
+import ./helpers { bend_at, rate, toward }
 
 // How far a point is from its straight, which is from a nanometer to over 20 m, and its radius.
 data Nudge { size: u8, is_left: Bool, radius: u8 }
@@ -11,14 +10,12 @@ fn Nudge.offset(self) -> F64 {
   1.098.powi(Int(@size)) * if @is_left { 1e-9 } else { -1e-9 }
 }
 
-fn toward(heading: i8) -> Point { vec2(F64(heading).cos(), F64(heading).sin()) }
-
 // Returns a slanted rectangle that starts with the nudged points, 2,000 apart along one side.
 fn rectangle_with(nudges: [Nudge], slant: i8) -> List<Point> {
   side: List<Point> = List.filled_by(nudges.size, at => vec2(2000.0 * F64(at), nudges[at].offset()))
   end = 2000.0 * F64(nudges.size)
   points = side + [vec2(end, 0.0), vec2(end, 300.0), vec2(-2000.0, 300.0), vec2(-2000.0, 0.0)]
-  points.map(point => point.rotate(toward(slant)))
+  points.map(point => point.rotate(toward(F64(slant))))
 }
 
 // The wider of these give even a slight corner an arc.
@@ -30,10 +27,6 @@ fn turn_at(points: [Point], at: Int) -> F64 {
   behind = points[at] - points[(at - 1).floor_mod(points.size)]
   ahead = points[(at + 1) % points.size] - points[at]
   behind.cross(ahead).atan2(behind.dot(ahead))
-}
-
-fn bend_at(track: Path, corner: Int) -> List<Clothoid> {
-  track.pieces.filter(piece => piece.corner == corner).map(piece => piece.curve)
 }
 
 // Compares a corner's bend with a spiral length of 60 and with none.
@@ -74,7 +67,7 @@ test "a straight to the nearest millimeter has the same path or short legs at an
   // Rounding to millimeters can't turn legs of 3 m by a thousandth of a radian.
   var exact: List<Point> = [each(vec2(0.0, 0.0), vec2(500_000.0, 4_000_000.0))]
   for at, gap in gaps + [0] {
-    exact.push(exact[at] + toward(heading).scale(3.0 + F64(gap)))
+    exact.push(exact[at] + toward(F64(heading)).scale(3.0 + F64(gap)))
   }
 
   points = exact.map(point => point.map(part => (part * 1000.0).round() / 1000.0))

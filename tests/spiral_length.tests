@@ -1,31 +1,13 @@
 // Fits the tracks with a given spiral length whose answers are known, through what a user can call.
-import clothoid { Circuit, Path, Piece, Point, Pose, Problem, Shape, smooth, smooth_circuit }
-import vectors { vec2 }
+import clothoid { Piece, Problem, smooth, smooth_circuit }
+import ./helpers {
+  circuit_of, expect_pose, is_about, lengths, rate, rectangle, right_angle, shapes, through,
+  to_six_places,
+}
 
-const rate = 0.0004
-const right_angle = [(0.0, 0.0), (400.0, 0.0), (400.0, 300.0)]
 const cramped = [(0.0, 0.0), (50.0, 0.0), (450.0, 40.0)]
 const straight = [(0.0, 0.0), (10.0, 0.0), (30.0, 0.0)]
-const rectangle = [(0.0, 0.0), (400.0, 0.0), (400.0, 300.0), (0.0, 300.0)]
 const narrow = [(0.0, 0.0), (400.0, 0.0), (400.0, 160.0), (0.0, 160.0)]
-
-fn through(pairs: [(F64, F64)]) -> List<Point> { pairs.map(((x, y)) => vec2(x, y)) }
-
-fn shapes(track: Path) -> List<Shape> { track.pieces.map(piece => piece.shape()) }
-
-fn lengths(track: Path, shape: Shape) -> List<F64> {
-  track.pieces.filter(piece => piece.shape() == shape).map(piece => piece.curve.length)
-}
-
-fn is_about(number: F64, rounded: F64) -> Bool { number.is_near(rounded, 5e-7) }
-
-fn to_six_places(numbers: [F64]) -> List<Text> { numbers.map(number => number.to_fixed(6)) }
-
-fn expect_pose(found: Pose?, x: F64, y: F64, heading: F64, curvature: F64) {
-  pose = found else panic("there's a pose")
-  expect is_about(pose.position.x, x) and is_about(pose.position.y, y)
-  expect is_about(pose.heading, heading) and is_about(pose.curvature, curvature)
-}
 
 test "both spirals have the given length, and the arc makes the rest of the turn" {
   track = smooth(through(right_angle), [50.0], rate, spiral_length: 60.0)
@@ -110,10 +92,6 @@ test "a spiral length that's near the largest float is out of range" {
 
 test "the refusal says what's wrong with the spiral length" {
   expect Problem.bad_spiral_length.text() == "the spiral length must be positive and finite"
-}
-
-fn circuit_of(pairs: [(F64, F64)], spiral_length: F64?) -> Circuit {
-  smooth_circuit(through(pairs), List.filled(pairs.size, 50.0), rate, spiral_length)
 }
 
 test "a circuit's spirals have the given length, and its lap starts where one ends" {
