@@ -1,6 +1,6 @@
 import math { pi }
 import vectors { vec2 }
-import ./tests/helpers { pose, shapes, through, toward }
+import ./tests/helpers { pose, shapes, through }
 
 // A right angle with a radius of 100 and a rate of 0.0002 takes this much from each leg. The figure
 // comes from summing the Fresnel series in exact fractions.
@@ -99,15 +99,6 @@ test "a slight turn drops the arc" {
   expect shapes(track) == [:straight, :spiral, :spiral, :straight]
 }
 
-test "a turn of just a thousandth of a radian gets the spiral length, and a float less doesn't" {
-  var legs = legs_of(through([(0.0, 0.0), (1000.0, 0.0), (2000.0, 1.0)]))
-  legs[1].turn = each(0.001, -0.001)
-  expect fit_bends(legs, [50.0], 0.0004, 60.0)[0].spiral_length == 60.0
-
-  legs[1].turn = legs[1].turn.nextafter(0.0)
-  expect fit_bends(legs, [50.0], 0.0004, 60.0) == fit_bends(legs, [50.0], 0.0004, none)
-}
-
 test "each bend reaches its own radius, whichever of them is the widest" {
   points = through([(0.0, 0.0), (900.0, 0.0), (900.0, 900.0), (0.0, 900.0), (0.0, 1800.0)])
   radii = [each(16.0, 64.0, 256.0), each(16.0, 64.0, 256.0), each(16.0, 64.0, 256.0)]
@@ -135,65 +126,6 @@ test "a track with points along a straight fits in both directions" {
 
   track = smooth(points, List.filled(100, 100.0), 0.0002)
   expect shapes(track) == [:straight, :spiral, :arc, :spiral, :straight]
-}
-
-test "a slight turn among 500,000 close points counts as straight, and is missed by under 3.6 mm" {
-  after: List<Point> =
-    List.filled_by(500_000, index => { vec2(5e5 + 6.9e-9 * F64(index), 4e6 + 0.001 * F64(index)) })
-
-  track = smooth(through([(5e5, 3.9e6)]) + after, List.filled(499_999, 100.0), 0.01)
-  expect shapes(track) == [:straight]
-  expect (pose(track, 1e5).position - after[0]).length() < 0.0036
-}
-
-// Returns the corner of a track's only bend, and the tightest radius in it.
-fn only_bend(track: Path) -> (Int?, F64) {
-  bend = track.pieces.filter(piece => piece.corner is not none)
-  expect bend.all(piece => piece.corner == bend[0].corner)
-  (bend[0].corner, (1.0 / bend[0].curve.end_curvature.abs()).round())
-}
-
-test "a slight corner can get the radius of a very close point, unless they have the same one" {
-  points = through([
-    (499_000.0, 4e6),
-    (500_000.0, 4e6),
-    (500_000.000_05, 4_000_000.000_000_005),
-    (501_000.0, 4_000_000.1),
-  ])
-
-  expect only_bend(smooth(points, [20_000.0, 1.0], 0.0004)) == (2, 5000.0)
-  expect only_bend(smooth(points.reversed(), [1.0, 20_000.0], 0.0004)) == (2, 20_000.0)
-  expect only_bend(smooth(points, [20_000.0, 20_000.0], 0.0004)) == (2, 20_000.0)
-  expect only_bend(smooth(points.reversed(), [20_000.0, 20_000.0], 0.0004)) == (2, 20_000.0)
-}
-
-test "a corner moves to the next point only if their gap times the turn is within 8 roundings" (
-  place: (i8, i8),
-  heading: i8,
-) {
-  corner = vec2(F64(place.0), F64(place.1)).scale(each(1.0, 1e5))
-  turn = each(1e-7, 1e-5, 1e-4, 9e-4) * each(1.0, -1.0)
-  before = toward(F64(heading))
-  after = before.rotate(toward(turn))
-  first = corner - before.scale(1000.0)
-  rounding = F64.epsilon() * max(first.max_abs_component(), corner.max_abs_component())
-
-  (roundings, bend) = each((7.0, (some(2), 1e6)), (9.5, (some(1), 2e6)))
-  close = corner + after.scale(roundings * rounding / turn.abs())
-  points = [first, corner, close, corner + after.scale(1000.0)]
-  expect only_bend(smooth(points, [2e6, 1e6], 0.0004)) == bend
-}
-
-test "on a circuit, a slight corner can get the radius of a close point before it" {
-  points = through([(0.0, 1000.0), (-1e-13, 5e-9), (0.0, 0.0), (0.1, -1000.0), (900.0, 0.0)])
-  lap = smooth_circuit(points, [50.0, 1.0, 20_000.0, 50.0, 50.0], 0.0004).lap
-  expect lap.pieces.any(piece => piece.corner == 1) and lap.pieces.all(piece => piece.corner != 2)
-}
-
-test "a slight corner can pass along a run of close points, and get the radius of the last" {
-  run: List<Point> = List.filled_by(10, at => vec2(5e5 + 5e-5 * F64(at), 4e6 + 5e-9 * F64(at)))
-  points = through([(499_000.0, 4e6)]) + run + through([(501_000.0, 4_000_000.1)])
-  expect only_bend(smooth(points, List.filled(9, 20_000.0) + [1.0], 0.0004)) == (10, 5000.0)
 }
 
 test "a polyline that ends where it began has no bend there" {
@@ -293,4 +225,13 @@ test "the text for a repeat is true of a near one too" {
 test "a refusal that's about one point names it" {
   refusal = each(Problem.bad_point(7), :repeated_point(7), :turns_back(7), :bad_radius(7))
   expect refusal.text().contains("point 7")
+}
+
+test "a turn of just a thousandth of a radian gets the spiral length, and a float less doesn't" {
+  var legs = legs_of(through([(0.0, 0.0), (1000.0, 0.0), (2000.0, 1.0)]))
+  legs[1].turn = each(0.001, -0.001)
+  expect fit_bends(legs, [50.0], 0.0004, 60.0)[0].spiral_length == 60.0
+
+  legs[1].turn = legs[1].turn.nextafter(0.0)
+  expect fit_bends(legs, [50.0], 0.0004, 60.0) == fit_bends(legs, [50.0], 0.0004, none)
 }

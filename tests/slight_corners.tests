@@ -1,7 +1,75 @@
-// Tries a spiral length on generated tracks whose points are barely off their straights.
-import clothoid { Path, Point, smooth, smooth_circuit }
+// Corners that turn by less than a thousandth of a radian. A spiral length doesn't change their
+// bends, and rounding can move the slightest of them to a close point.
 import vectors { vec2 }
-import ./helpers { bend_at, rate, toward }
+import ../clothoid { Path, Point, smooth, smooth_circuit }
+import ./helpers {
+  bend_at, circuit_of, expect_pose, is_about, lengths, pose, rate, rectangle, shapes, through,
+  to_six_places, toward,
+}
+
+test "the spiral length is used from a thousandth of a radian, either way" {
+  (aside, spiral, length) =
+    each((0.999, "1.580348", 2000.000499), (1.001, "60.000000", 2000.000494))
+  points = through([(0.0, 0.0), (1000.0, 0.0), (2000.0, aside * each(1.0, -1.0))])
+  track = smooth(points, [50.0], rate, spiral_length: 60.0)
+  expect shapes(track) == [:straight, :spiral, :spiral, :straight]
+  expect to_six_places(lengths(track, :spiral)) == [spiral, spiral]
+  expect is_about(track.length, length)
+}
+
+test "a corner that barely turns still keeps to its radius" {
+  points = through([(0.0, 0.0), (1000.0, 0.0), (2000.0, 0.5)])
+  track = smooth(points, [20_000.0], rate, spiral_length: 60.0)
+  expect to_six_places(lengths(track, :spiral)) == ["0.125000", "0.125000"]
+  expect to_six_places(lengths(track, :arc)) == ["9.874999"]
+  expect track.pieces[2].curve.end_curvature == 0.00005 and is_about(track.length, 2000.000125)
+}
+
+test "a corner that barely turns leaves room for the next bend, which can't run past it" {
+  var points = through([(0.0, 0.0), (300.0, 0.001), (400.0, 0.0), (400.0, 300.0)])
+  track = smooth(points, [50.0, 50.0], rate, spiral_length: 60.0)
+  expect is_about(track.length, 673.328656) and track.pieces.size == 8
+  expect to_six_places(lengths(track, :spiral))
+    == ["0.182574", "0.182574", "60.000000", "60.000000"]
+  expect to_six_places(lengths(track, :arc)) == ["18.540316"]
+
+  points[1].x = 350.0
+  expect smooth(points, [50.0, 50.0], rate, spiral_length: 60.0) fails :too_close([shortfall])
+    and (shortfall.from, shortfall.to) == (1, 2)
+    and is_about(shortfall.missing, 32.845405)
+}
+
+test "a straight that's given to the nearest millimeter fits as it does with no spiral length" {
+  points = through([(0.0, 0.0), (50.0, 16.667), (100.0, 33.333), (150.0, 50.0)])
+  track = smooth(points, [50.0, 50.0], rate, spiral_length: 60.0)
+  expect is_about(track.length, 158.113883) and track.pieces.size == 7
+  expect to_six_places(lengths(track, :spiral)) == List.filled(4, "0.212132")
+  expect track.pieces == smooth(points, [50.0, 50.0], rate).pieces
+}
+
+test "a straight that's moved from map coordinates fits as it does with no spiral length" {
+  on_map = through([
+    (500_000.1, 4_000_000.1),
+    (500_030.2, 4_000_040.3),
+    (500_060.3, 4_000_080.5),
+    (500_090.4, 4_000_120.7),
+  ])
+
+  points = on_map.map(point => point - on_map[0])
+  track = smooth(points, [50.0, 50.0], rate, spiral_length: 60.0)
+  expect is_about(track.length, 150.660048)
+  expect track.pieces == smooth(points, [50.0, 50.0], rate).pieces
+}
+
+test "a point 0 that's a nanometer off its straight hardly moves the start line" {
+  circuit = circuit_of([(200.0, 1e-9)] + rectangle[1..] + rectangle[..1], 60.0)
+  expect_pose(circuit.at(0.0), 200.000158, 0.0, 0.0, 0.0)
+  expect is_about(circuit.lap.length, 1293.316862) and circuit.lap.pieces.size == 19
+  expect lengths(circuit.lap, :spiral)[..8] == List.filled(8, 60.0)
+
+  bend = circuit.lap.pieces.filter(piece => piece.corner == 0)
+  expect to_six_places(bend.map(piece => piece.curve.length)) == ["0.000158", "0.000158"]
+}
 
 // How far a point is from its straight, which is from a nanometer to over 20 m, and its radius.
 data Nudge { size: u8, is_left: Bool, radius: u8 }
@@ -81,4 +149,63 @@ test "a straight to the nearest millimeter has the same path or short legs at an
   }
 
   expect smooth(points, radii, rate, spiral_length).pieces == without.pieces
+}
+
+test "a slight turn among 500,000 close points counts as straight, and is missed by under 3.6 mm" {
+  after: List<Point> =
+    List.filled_by(500_000, index => { vec2(5e5 + 6.9e-9 * F64(index), 4e6 + 0.001 * F64(index)) })
+
+  track = smooth(through([(5e5, 3.9e6)]) + after, List.filled(499_999, 100.0), 0.01)
+  expect shapes(track) == [:straight]
+  expect (pose(track, 1e5).position - after[0]).length() < 0.0036
+}
+
+// Returns the corner of a track's only bend, and the tightest radius in it.
+fn only_bend(track: Path) -> (Int?, F64) {
+  bend = track.pieces.filter(piece => piece.corner is not none)
+  expect bend.all(piece => piece.corner == bend[0].corner)
+  (bend[0].corner, (1.0 / bend[0].curve.end_curvature.abs()).round())
+}
+
+test "a slight corner can get the radius of a very close point, unless they have the same one" {
+  points = through([
+    (499_000.0, 4e6),
+    (500_000.0, 4e6),
+    (500_000.000_05, 4_000_000.000_000_005),
+    (501_000.0, 4_000_000.1),
+  ])
+
+  expect only_bend(smooth(points, [20_000.0, 1.0], 0.0004)) == (2, 5000.0)
+  expect only_bend(smooth(points.reversed(), [1.0, 20_000.0], 0.0004)) == (2, 20_000.0)
+  expect only_bend(smooth(points, [20_000.0, 20_000.0], 0.0004)) == (2, 20_000.0)
+  expect only_bend(smooth(points.reversed(), [20_000.0, 20_000.0], 0.0004)) == (2, 20_000.0)
+}
+
+test "a corner moves to the next point only if their gap times the turn is within 8 roundings" (
+  place: (i8, i8),
+  heading: i8,
+) {
+  corner = vec2(F64(place.0), F64(place.1)).scale(each(1.0, 1e5))
+  turn = each(1e-7, 1e-5, 1e-4, 9e-4) * each(1.0, -1.0)
+  before = toward(F64(heading))
+  after = before.rotate(toward(turn))
+  first = corner - before.scale(1000.0)
+  rounding = F64.epsilon() * max(first.max_abs_component(), corner.max_abs_component())
+
+  (roundings, bend) = each((7.0, (some(2), 1e6)), (9.5, (some(1), 2e6)))
+  close = corner + after.scale(roundings * rounding / turn.abs())
+  points = [first, corner, close, corner + after.scale(1000.0)]
+  expect only_bend(smooth(points, [2e6, 1e6], 0.0004)) == bend
+}
+
+test "on a circuit, a slight corner can get the radius of a close point before it" {
+  points = through([(0.0, 1000.0), (-1e-13, 5e-9), (0.0, 0.0), (0.1, -1000.0), (900.0, 0.0)])
+  lap = smooth_circuit(points, [50.0, 1.0, 20_000.0, 50.0, 50.0], 0.0004).lap
+  expect lap.pieces.any(piece => piece.corner == 1) and lap.pieces.all(piece => piece.corner != 2)
+}
+
+test "a slight corner can pass along a run of close points, and get the radius of the last" {
+  run: List<Point> = List.filled_by(10, at => vec2(5e5 + 5e-5 * F64(at), 4e6 + 5e-9 * F64(at)))
+  points = through([(499_000.0, 4e6)]) + run + through([(501_000.0, 4_000_000.1)])
+  expect only_bend(smooth(points, List.filled(9, 20_000.0) + [1.0], 0.0004)) == (10, 5000.0)
 }

@@ -135,67 +135,3 @@ test "a circuit's bad spiral length is refused after a bad rate, and before shor
   expect smooth_circuit(points, radii, rate, spiral_length: bad) fails :bad_spiral_length
   expect smooth_circuit(points, radii, 0.0, spiral_length: bad) fails :bad_rate
 }
-
-test "a straight that's given to the nearest millimeter fits as it does with no spiral length" {
-  points = through([(0.0, 0.0), (50.0, 16.667), (100.0, 33.333), (150.0, 50.0)])
-  track = smooth(points, [50.0, 50.0], rate, spiral_length: 60.0)
-  expect is_about(track.length, 158.113883) and track.pieces.size == 7
-  expect to_six_places(lengths(track, :spiral)) == List.filled(4, "0.212132")
-  expect track.pieces == smooth(points, [50.0, 50.0], rate).pieces
-}
-
-test "a straight that's moved from map coordinates fits as it does with no spiral length" {
-  on_map = through([
-    (500_000.1, 4_000_000.1),
-    (500_030.2, 4_000_040.3),
-    (500_060.3, 4_000_080.5),
-    (500_090.4, 4_000_120.7),
-  ])
-
-  points = on_map.map(point => point - on_map[0])
-  track = smooth(points, [50.0, 50.0], rate, spiral_length: 60.0)
-  expect is_about(track.length, 150.660048)
-  expect track.pieces == smooth(points, [50.0, 50.0], rate).pieces
-}
-
-test "a point 0 that's a nanometer off its straight hardly moves the start line" {
-  circuit = circuit_of([(200.0, 1e-9)] + rectangle[1..] + rectangle[..1], 60.0)
-  expect_pose(circuit.at(0.0), 200.000158, 0.0, 0.0, 0.0)
-  expect is_about(circuit.lap.length, 1293.316862) and circuit.lap.pieces.size == 19
-  expect lengths(circuit.lap, :spiral)[..8] == List.filled(8, 60.0)
-
-  bend = circuit.lap.pieces.filter(piece => piece.corner == 0)
-  expect to_six_places(bend.map(piece => piece.curve.length)) == ["0.000158", "0.000158"]
-}
-
-test "the spiral length is used from a thousandth of a radian, either way" {
-  (aside, spiral, length) =
-    each((0.999, "1.580348", 2000.000499), (1.001, "60.000000", 2000.000494))
-  points = through([(0.0, 0.0), (1000.0, 0.0), (2000.0, aside * each(1.0, -1.0))])
-  track = smooth(points, [50.0], rate, spiral_length: 60.0)
-  expect shapes(track) == [:straight, :spiral, :spiral, :straight]
-  expect to_six_places(lengths(track, :spiral)) == [spiral, spiral]
-  expect is_about(track.length, length)
-}
-
-test "a corner that barely turns still keeps to its radius" {
-  points = through([(0.0, 0.0), (1000.0, 0.0), (2000.0, 0.5)])
-  track = smooth(points, [20_000.0], rate, spiral_length: 60.0)
-  expect to_six_places(lengths(track, :spiral)) == ["0.125000", "0.125000"]
-  expect to_six_places(lengths(track, :arc)) == ["9.874999"]
-  expect track.pieces[2].curve.end_curvature == 0.00005 and is_about(track.length, 2000.000125)
-}
-
-test "a corner that barely turns leaves room for the next bend, which can't run past it" {
-  var points = through([(0.0, 0.0), (300.0, 0.001), (400.0, 0.0), (400.0, 300.0)])
-  track = smooth(points, [50.0, 50.0], rate, spiral_length: 60.0)
-  expect is_about(track.length, 673.328656) and track.pieces.size == 8
-  expect to_six_places(lengths(track, :spiral))
-    == ["0.182574", "0.182574", "60.000000", "60.000000"]
-  expect to_six_places(lengths(track, :arc)) == ["18.540316"]
-
-  points[1].x = 350.0
-  expect smooth(points, [50.0, 50.0], rate, spiral_length: 60.0) fails :too_close([shortfall])
-    and (shortfall.from, shortfall.to) == (1, 2)
-    and is_about(shortfall.missing, 32.845405)
-}
