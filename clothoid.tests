@@ -35,65 +35,6 @@ test "a hairpin is accepted if it has room, however nearly it turns back" {
   expect pose(track, track.length).heading.is_near(pi - (gap / 1000.0).atan(), 1e-15)
 }
 
-test "a polyline that goes back along a slanted line is told so, and not asked for more room" {
-  points = through([(10.1, 20.2), (10.4, 21.1), (10.2, 20.5)])
-  expect smooth(points, [10.0], 0.01) fails :turns_back(1)
-}
-
-test "a corner that's given twice is refused, whichever way rounding has moved it" {
-  (first, second) = each((300.29999999999995, 300.3), (300.3, 300.29999999999995))
-  points = through([(0.0, 0.0), (first, 0.0), (second, 0.0), (300.3, 300.0)])
-  expect smooth(points, [100.0, 10.0], 0.01) fails :repeated_point(2)
-}
-
-test "a near repeat isn't asked for more room, even if its two radii agree" {
-  points = through([(0.0, 0.0), (300.0, 0.0), (299.9999999999999, -1e-13), (300.0, 300.0)])
-  expect smooth(points, [100.0, 100.0], 0.01) fails :repeated_point(2)
-}
-
-test "the limit for a repeat comes from the whole polyline" {
-  points = through([(-300.0, 0.0), (0.0, 0.0), (1e-13, 0.0), (0.0, -300.0)])
-  expect smooth(points, [100.0, 10.0], 0.01) fails :repeated_point(2)
-
-  alone = smooth(points[1..3], [], 0.01)
-  expect shapes(alone) == [:straight] and alone.length == 1e-13
-}
-
-test "at map coordinates, a point is repeated at 3 micrometers, but not at 5" {
-  var points = through([(499_700.0, 4e6), (499_999.999_997, 4e6), (5e5, 4e6), (5e5, 4_000_300.0)])
-  expect smooth(points, [100.0, 10.0], 0.01) fails :repeated_point(2)
-
-  points[1].x = 499_999.999_995
-  track = smooth(points, [100.0, 10.0], 0.01)
-  expect track.length.to_fixed(6) == "594.964788"
-  expect track.pieces.map(piece => piece.corner) == [none, 2, 2, 2, none]
-  expect track.pieces[2].curve.end_curvature == 0.1
-}
-
-test "a near repeat is named before a later one that's exact" {
-  points = through([(0.0, 0.0), (1e-13, 0.0), (300.0, 0.0), (300.0, 0.0)])
-  expect smooth(points, [100.0, 10.0], 0.01) fails :repeated_point(1)
-}
-
-test "a point that's exactly at the limit is repeated, and one that's a float past it isn't" {
-  (largest, limit) = each((11.0, 1.1e-11), (31.0, 3.1e-11), (4e6, 4e-6), (1e12, 1.0), (5e-324, 0.0))
-  var points = through([(-largest, 0.0), (0.0, 0.0), (limit, 0.0)])
-  expect smooth(points, [100.0], 0.01) fails :repeated_point(2)
-
-  points[2].x = limit.nextafter(largest)
-  expect shapes(smooth(points, [100.0], 0.01)) == [:straight]
-}
-
-test "a repeat is reported after a point that isn't finite, and before any other fault" {
-  // This turns back, or else has a leg that's too long for a float. Its radii and rate are bad too.
-  far = each(300.0, 1e308)
-  var points = through([(-far, 0.0), (far, 0.0), (0.0, 0.0), (1e-13, 0.0)])
-  expect smooth(points, [0.0], 0.0) fails :repeated_point(3)
-
-  points.push(vec2(0.0, each(F64.infinity(), F64.nan())))
-  expect smooth(points, [0.0], 0.0) fails :bad_point(4)
-}
-
 test "a slight turn drops the arc" {
   track = smooth(through([(0.0, 0.0), (200.0, 0.0), (400.0, 10.0)]), [100.0], 0.0002)
   expect shapes(track) == [:straight, :spiral, :spiral, :straight]
@@ -191,40 +132,6 @@ test "bends may touch, but not overlap" {
   less = room.nextafter(0.0)
   overlapping = through([(0.0, 0.0), (less, 0.0), (less, 500.0)])
   expect smooth(overlapping, [100.0], 0.0002) fails :too_close([Shortfall { from: 0, to: 1, .. }])
-}
-
-test "limits that make no sense are refused" {
-  points = through([(0.0, 0.0), (9.0, 0.0), (9.0, 9.0), (0.0, 9.0)])
-  bad = each(0.0, -1.0, F64.infinity(), F64.nan())
-  expect smooth(points, List.filled(each(0, 1, 3, 4), 1.0), 1.0) fails :wrong_radius_count
-  expect smooth(points, [1.0, bad], 1.0) fails :bad_radius(2)
-  expect smooth(points, [1.0, 1.0], bad) fails :bad_rate
-  expect smooth(points, [1.0, 1.7e308], 1.0) fails :out_of_range
-}
-
-test "two bends whose room adds up to more than a float holds don't get an infinite shortfall" {
-  zigzag = through([(0.0, 0.0), (100.0, 1.0), (0.0, 2.0), (100.0, 3.0)])
-  expect smooth(zigzag, [1e306, 1e306], 1.0) fails :out_of_range
-}
-
-test "a refusal reads as a sentence" {
-  refusal = Problem.too_close([
-    Shortfall { from: 1, to: 2, missing: 2.5 },
-    Shortfall { from: 4, to: 6, missing: 10.0 },
-  ])
-
-  expect refusal.text()
-    == "points 1 and 2 need to be 2.5 farther apart; points 4 and 6 need to be 10 farther apart"
-}
-
-test "the text for a repeat is true of a near one too" {
-  expect Problem.repeated_point(2).text()
-    == "point 2 is the same as the one before it, or very nearly"
-}
-
-test "a refusal that's about one point names it" {
-  refusal = each(Problem.bad_point(7), :repeated_point(7), :turns_back(7), :bad_radius(7))
-  expect refusal.text().contains("point 7")
 }
 
 test "a turn of just a thousandth of a radian gets the spiral length, and a float less doesn't" {

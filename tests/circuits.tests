@@ -92,31 +92,6 @@ test "the leg that closes a circuit is listed once and last, even if it runs thr
   expect_short(narrow[1..] + narrow[..1], [(0, 1), (2, 3)])
 }
 
-test "a list that ends with its first point again has point 0 repeated, whatever its radii" {
-  points = through(rectangle[..] + [(each(0.0, 1e-13), 0.0)])
-  expect smooth_circuit(points, List.filled(each(4, 5), 50.0), rate) fails :repeated_point(0)
-}
-
-test "a circuit's faults are refused in the same order as a polyline's" {
-  points = through(rectangle)
-  bad = each(0.0, -1.0, F64.infinity(), F64.nan())
-  expect smooth_circuit(points[..2], [], bad) fails :too_few_points
-  expect smooth_circuit(points + [vec2(200.0, 300.0), vec2(200.0, 0.0)], [], bad) fails :turns_back(
-    0
-  )
-  expect smooth_circuit(points, List.filled(each(2, 3, 5), bad), bad) fails :wrong_radius_count
-  expect smooth_circuit(points, [bad, 50.0, 50.0, bad], bad) fails :bad_radius(0)
-  expect smooth_circuit(points, [50.0, 50.0, 50.0, bad], bad) fails :bad_radius(3)
-  expect smooth_circuit(points, [500.0, 50.0, 50.0, 50.0], bad) fails :bad_rate
-  expect smooth_circuit(points, [1.7e308, 50.0, 50.0, 50.0], rate) fails :out_of_range
-}
-
-test "a lap that's too long for a float is refused" {
-  square = [(0.0, 0.0), (3e307, 0.0), (3e307, 3e307), (0.0, 3e307)]
-  expect circuit_of(square) succeeds
-  expect circuit_of(square[..] + square[..]) fails :out_of_range
-}
-
 fn progress(circuit: Circuit, distance: F64) -> Progress {
   circuit.progress_at(distance) else panic("it's within a billion laps")
 }

@@ -4,7 +4,10 @@ import vectors { vec2 }
 
 pub const rate = 0.0004
 pub const right_angle = [(0.0, 0.0), (400.0, 0.0), (400.0, 300.0)]
+pub const cramped = [(0.0, 0.0), (50.0, 0.0), (450.0, 40.0)]
+pub const straight = [(0.0, 0.0), (10.0, 0.0), (30.0, 0.0)]
 pub const rectangle = [(0.0, 0.0), (400.0, 0.0), (400.0, 300.0), (0.0, 300.0)]
+pub const narrow = [(0.0, 0.0), (400.0, 0.0), (400.0, 160.0), (0.0, 160.0)]
 
 pub fn through(pairs: [(F64, F64)]) -> List<Point> { pairs.map(((x, y)) => vec2(x, y)) }
 

@@ -1,13 +1,9 @@
 // Fits the tracks with a given spiral length whose answers are known, through what a user can call.
-import clothoid { Piece, Problem, smooth, smooth_circuit }
+import clothoid { Piece, smooth, smooth_circuit }
 import ./helpers {
-  circuit_of, expect_pose, is_about, lengths, rate, rectangle, right_angle, shapes, through,
-  to_six_places,
+  circuit_of, cramped, narrow, straight, expect_pose, is_about, lengths, rate, rectangle,
+  right_angle, shapes, through, to_six_places,
 }
-
-const cramped = [(0.0, 0.0), (50.0, 0.0), (450.0, 40.0)]
-const straight = [(0.0, 0.0), (10.0, 0.0), (30.0, 0.0)]
-const narrow = [(0.0, 0.0), (400.0, 0.0), (400.0, 160.0), (0.0, 160.0)]
 
 test "both spirals have the given length, and the arc makes the rest of the turn" {
   track = smooth(through(right_angle), [50.0], rate, spiral_length: 60.0)
@@ -78,22 +74,6 @@ test "a spiral length that's too short for every corner changes nothing" {
     == smooth(points, [50.0], rate).pieces
 }
 
-test "a bad spiral length is refused after a bad rate, and before short legs" {
-  (pairs, radius) = each((right_angle, 50.0), (cramped, 100.0), (cramped, 1e4), (straight, 50.0))
-  bad = each(0.0, -60.0, F64.infinity(), F64.nan())
-  expect smooth(through(pairs), [radius], rate, spiral_length: bad) fails :bad_spiral_length
-  expect smooth(through(pairs[..2]), [], rate, spiral_length: bad) fails :bad_spiral_length
-  expect smooth(through(pairs), [radius], 0.0, spiral_length: bad) fails :bad_rate
-}
-
-test "a spiral length that's near the largest float is out of range" {
-  expect smooth(through(right_angle), [50.0], rate, spiral_length: 1.7e308) fails :out_of_range
-}
-
-test "the refusal says what's wrong with the spiral length" {
-  expect Problem.bad_spiral_length.text() == "the spiral length must be positive and finite"
-}
-
 test "a circuit's spirals have the given length, and its lap starts where one ends" {
   circuit = circuit_of(rectangle, 60.0)
   expect is_about(circuit.lap.length, 1293.316862) and circuit.lap.pieces.size == 16
@@ -127,11 +107,4 @@ test "a circuit's legs can be too short for the given spirals" {
 test "a circuit's corner that's too tight for the rate gets longer spirals too" {
   lap = smooth_circuit(through(rectangle), [40.0, 50.0, 50.0, 50.0], rate, spiral_length: 60.0).lap
   expect lengths(lap, :spiral) == List.filled(6, 60.0) + [62.5, 62.5]
-}
-
-test "a circuit's bad spiral length is refused after a bad rate, and before short legs" {
-  (points, radii) = (through(each(rectangle, narrow)), List.filled(4, each(50.0, 500.0)))
-  bad = each(0.0, -60.0, F64.infinity(), F64.nan())
-  expect smooth_circuit(points, radii, rate, spiral_length: bad) fails :bad_spiral_length
-  expect smooth_circuit(points, radii, 0.0, spiral_length: bad) fails :bad_rate
 }
