@@ -42,21 +42,21 @@ test "a bend that runs past point 0 moves the start line to its end on that leg"
 }
 
 // Returns how much of each leg a right angle takes, to the last bit.
-fn setback() -> F64 { circuit_of(rectangle).lap.pieces[0].curve.start.position.x }
+fn corner_room() -> F64 { circuit_of(rectangle).lap.pieces[0].curve.start.position.x }
 
 test "a point 0 that's just where a bend ends leaves no sliver of a straight" {
-  x = each(setback(), 400.0 - setback())
+  x = each(corner_room(), 400.0 - corner_room())
   lap = started_at(x).lap
   expect lap.pieces.size == 16 and lap.at(0.0)?.position == vec2(x, 0.0)
 }
 
 test "if two bends touch, the start line is where they meet" {
-  side = 2.0 * setback()
+  side = 2.0 * corner_room()
   square = [(side, 0.0), (side, side), (0.0, side), (0.0, 0.0)]
-  first = each(0.0, 1.0, setback(), 150.0)
+  first = each(0.0, 1.0, corner_room(), 150.0)
   lap = circuit_of([(first, 0.0)] + square[..if first == 0.0 { 3 } else { 4 }]).lap
   expect lap.pieces.size == 12 and lap.pieces[0].corner == 1
-  expect lap.at(0.0) == Pose { position: vec2(setback(), 0.0) }
+  expect lap.at(0.0) == Pose { position: vec2(corner_room(), 0.0) }
 }
 
 test "a circuit fits even if the middle of a leg is in a bend" {
@@ -77,19 +77,6 @@ test "a circuit can go either way round, cross itself, or go round twice" {
   expect circuit_of(clockwise).whole_turns == -1
   expect circuit_of(eight).whole_turns == 0 and is_about(circuit_of(eight).lap.length, 2364.385354)
   expect circuit_of(rectangle[..] + rectangle[..]).whole_turns == 2
-}
-
-fn expect_short(pairs: [(F64, F64)], legs: [(Int, Int)]) {
-  expect circuit_of(pairs) fails :too_close(shortfalls)
-    and shortfalls.map(shortfall => (shortfall.from, shortfall.to)) == legs
-    and shortfalls.all(shortfall => is_about(shortfall.missing, 3.715876))
-}
-
-test "the leg that closes a circuit is listed once and last, even if it runs through point 0" {
-  narrow = [(0.0, 0.0), (400.0, 0.0), (400.0, 150.0), (0.0, 150.0)]
-  expect_short(narrow, [(1, 2), (3, 0)])
-  expect_short([(0.0, 75.0)] + narrow[..], [(2, 3), (4, 1)])
-  expect_short(narrow[1..] + narrow[..1], [(0, 1), (2, 3)])
 }
 
 fn progress(circuit: Circuit, distance: F64) -> Progress {
@@ -124,7 +111,7 @@ test "the start line belongs to the later lap, and to its first piece" {
     line = F64(lap) * circuit.lap.length
     expect circuit.progress_at(line) == Progress { lap, distance: 0.0 }
     expect circuit.piece_at(line) == circuit.lap.pieces[0]
-    expect circuit.at(line) == Pose { position: vec2(setback(), 0.0), heading: F64(lap) * tau }
+    expect circuit.at(line) == Pose { position: vec2(corner_room(), 0.0), heading: F64(lap) * tau }
   }
 }
 

@@ -9,6 +9,10 @@ pub const straight = [(0.0, 0.0), (10.0, 0.0), (30.0, 0.0)]
 pub const rectangle = [(0.0, 0.0), (400.0, 0.0), (400.0, 300.0), (0.0, 300.0)]
 pub const narrow = [(0.0, 0.0), (400.0, 0.0), (400.0, 160.0), (0.0, 160.0)]
 
+// A right angle with a radius of 100 and a rate of 0.0002 takes this much from each leg. The figure
+// comes from summing the Fresnel series in exact fractions.
+pub const setback = 125.9873515939464
+
 pub fn through(pairs: [(F64, F64)]) -> List<Point> { pairs.map(((x, y)) => vec2(x, y)) }
 
 pub fn toward(heading: F64) -> Point { vec2(heading.cos(), heading.sin()) }

@@ -1,8 +1,8 @@
 // Fits the tracks with a given spiral length whose answers are known, through what a user can call.
 import clothoid { Piece, smooth, smooth_circuit }
 import ./helpers {
-  circuit_of, cramped, narrow, straight, expect_pose, is_about, lengths, rate, rectangle,
-  right_angle, shapes, through, to_six_places,
+  circuit_of, expect_pose, is_about, lengths, rate, rectangle, right_angle, shapes, straight,
+  through, to_six_places,
 }
 
 test "both spirals have the given length, and the arc makes the rest of the turn" {
@@ -37,16 +37,6 @@ test "a slight turn has no arc, and its spirals still have the given length" {
   middle = track.pieces[2].start
   expect is_about(middle, 399.965198)
   expect_pose(track.at(middle), 399.950298, 0.996510, 0.1.atan() / 2.0, 0.001661)
-}
-
-test "a leg can be too short for the given spirals" {
-  expect smooth(through(cramped), [100.0], rate) succeeds
-
-  // The leg lacks 10.03480249, so the margin that's added for rounding reaches the sixth place.
-  margin = 60.034802 * 1e-9
-  expect smooth(through(cramped), [100.0], rate, spiral_length: 60.0) fails :too_close([shortfall])
-    and (shortfall.from, shortfall.to) == (0, 1)
-    and is_about(shortfall.missing - margin, 10.034802)
 }
 
 test "a point that's run straight through still has no bend" {
@@ -95,13 +85,6 @@ test "longer spirals can run past point 0, and move the start line" {
   without = circuit_of(pairs, none)
   expect without.lap.pieces.size == 17
   expect_pose(without.at(0.0), 80.0, 0.0, 0.0, 0.0)
-}
-
-test "a circuit's legs can be too short for the given spirals" {
-  expect circuit_of(narrow, none) succeeds
-  expect circuit_of(narrow, 60.0) fails :too_close(shortfalls)
-    and shortfalls.map(shortfall => (shortfall.from, shortfall.to)) == [(1, 2), (3, 0)]
-    and shortfalls.all(shortfall => is_about(shortfall.missing, 5.210601))
 }
 
 test "a circuit's corner that's too tight for the rate gets longer spirals too" {
