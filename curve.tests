@@ -1,5 +1,6 @@
 import math { pi }
 import vectors { vec2 }
+import ./tests/helpers { expect_pose }
 
 const origin = Pose { position: vec2(0.0, 0.0) }
 
@@ -12,6 +13,13 @@ test "a spiral is placed by its start, and its curvature changes steadily" {
   end = spiral.end()
   expect (end.position - vec2(3.0 - 4.382591473903548, 4.0 + 7.798934003768228)).length() < 1e-14
   expect end.heading.is_near(pi, 1e-15) and end.curvature == pi / 10.0
+}
+
+test "a spiral can steer from one side through straight to the other" {
+  spiral =
+    Clothoid(Pose { position: vec2(10.0, 20.0), heading: 1.0, curvature: -0.02 }, 0.01, 150.0)
+  expect_pose(spiral.at(100.0), 100.452424, 51.026830, 0.0)
+  expect_pose(spiral.end(), 150.140827, 55.174933, 0.25, 0.01)
 }
 
 test "there's no pose off either end" {

@@ -102,6 +102,22 @@ test "the heading keeps counting by each lap's whole turns" {
   expect progress(circuit_of(eight), -10_000.0).lap == -5
 }
 
+test "a star makes two whole turns on each lap" {
+  star = [(0.0, 1000.0), (600.0, -800.0), (-950.0, 300.0), (950.0, 300.0), (-600.0, -800.0)]
+  circuit = circuit_of(star)
+  expect circuit.whole_turns == -2 and is_about(circuit.lap.length, 8523.624283)
+  expect progress(circuit, -10_000.0).lap == -2
+  expect is_about(progress(circuit, -10_000.0).distance, 7047.248565)
+  expect_pose(circuit.at(-10_000.0), -468.794615, -406.383846, 13.815416)
+}
+
+test "a lap can start with a heading of half a circle" {
+  circuit = circuit_of([(200.0, 0.0)] + clockwise[..])
+  expect_pose(circuit.at(0.0), 200.0, 0.0, 3.141593)
+  expect progress(circuit, 1400.0).lap == 1
+  expect_pose(circuit.at(1400.0), 99.295762, 0.0, -3.141593)
+}
+
 test "the start line belongs to the later lap, and to its first piece" {
   circuit = circuit_of(rectangle)
   expect_pose(circuit.at(circuit.lap.length), 76.857938, 0.0, 6.283185)

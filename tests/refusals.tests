@@ -79,6 +79,19 @@ test "limits that make no sense are refused" {
   expect smooth(points, [1.0, 1.7e308], 1.0) fails :out_of_range
 }
 
+test "a point that's run straight through still needs a valid radius" {
+  expect smooth(through([(0.0, 0.0), (200.0, 0.0), (400.0, 0.0)]), [0.0], rate) fails :bad_radius(1)
+
+  points = through([(200.0, 0.0)] + rectangle[1..] + rectangle[..1])
+  expect smooth_circuit(points, [0.0, 50.0, 50.0, 50.0, 50.0], rate) fails :bad_radius(0)
+}
+
+test "a reversal is refused before the radii, and the first bad radius before the rate" {
+  there_and_back = through([(0.0, 0.0), (400.0, 0.0), (200.0, 0.0)])
+  expect smooth(there_and_back, [], 0.0, spiral_length: 0.0) fails :turns_back(1)
+  expect smooth(through(rectangle), [-1.0, 0.0], 0.0, spiral_length: 0.0) fails :bad_radius(1)
+}
+
 test "a circuit's faults are refused in the same order as a polyline's" {
   points = through(rectangle)
   bad = each(0.0, -1.0, F64.infinity(), F64.nan())

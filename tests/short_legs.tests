@@ -2,7 +2,7 @@
 import math { pi }
 import vectors { vec2 }
 import ../bend { Bend }
-import ../clothoid { Shortfall, smooth }
+import ../clothoid { Shortfall, smooth, smooth_circuit }
 import ./helpers { circuit_of, cramped, is_about, narrow, rate, setback, shapes, through }
 
 test "every leg that's too short is reported at once, with the length that it lacks" {
@@ -97,4 +97,13 @@ test "a circuit's legs can be too short for the given spirals" {
   expect circuit_of(narrow, 60.0) fails :too_close(shortfalls)
     and shortfalls.map(shortfall => (shortfall.from, shortfall.to)) == [(1, 2), (3, 0)]
     and shortfalls.all(shortfall => is_about(shortfall.missing, 5.210601))
+}
+
+test "each of a circuit's short legs lacks what its own two bends need" {
+  points = through([(100.0, 0.0), (200.0, 0.0), (200.0, 900.0), (0.0, 900.0), (0.0, 0.0)])
+  radii = [1.0, 50.0, 80.0, 120.0, 150.0]
+  expect smooth_circuit(points, radii, rate, 60.0) fails :too_close([first, second])
+    and (first.from, first.to, second.from, second.to) == (2, 3, 4, 1)
+    and is_about(first.missing, 62.910356)
+    and is_about(second.missing, 63.563918)
 }

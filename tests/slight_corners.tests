@@ -71,6 +71,18 @@ test "a point 0 that's a nanometer off its straight hardly moves the start line"
   expect to_six_places(bend.map(piece => piece.curve.length)) == ["0.000158", "0.000158"]
 }
 
+test "a lap starts where a slight bend at point 0 ends, even if that has an arc" {
+  points = through([(1000.0, -0.25), (2000.0, 0.0), (2000.0, 300.0), (0.0, 300.0), (0.0, 0.0)])
+  circuit = smooth_circuit(points, [20_000.0, 50.0, 50.0, 50.0, 50.0], rate, spiral_length: 60.0)
+  expect is_about(circuit.lap.length, 4493.344879) and circuit.lap.pieces.size == 20
+  expect_pose(circuit.at(0.0), 1005.0625, -0.248734, 0.00025)
+
+  expect circuit.progress_at(-5.0)?.lap == -1
+  arc = circuit.piece_at(-5.0) else panic("it's within a billion laps")
+  expect arc.corner == 0 and arc.shape() == :arc
+  expect is_about(arc.curve.length, 9.875) and arc.curve.end_curvature == 0.00005
+}
+
 // How far a point is from its straight, which is from a nanometer to over 20 m, and its radius.
 data Nudge { size: u8, is_left: Bool, radius: u8 }
 

@@ -1,8 +1,8 @@
 // Fits the tracks with a given spiral length whose answers are known, through what a user can call.
 import clothoid { Piece, smooth, smooth_circuit }
 import ./helpers {
-  circuit_of, expect_pose, is_about, lengths, rate, rectangle, right_angle, shapes, straight,
-  through, to_six_places,
+  bend_at, circuit_of, expect_pose, is_about, lengths, rate, rectangle, right_angle, shapes,
+  straight, through, to_six_places,
 }
 
 test "both spirals have the given length, and the arc makes the rest of the turn" {
@@ -90,4 +90,16 @@ test "longer spirals can run past point 0, and move the start line" {
 test "a circuit's corner that's too tight for the rate gets longer spirals too" {
   lap = smooth_circuit(through(rectangle), [40.0, 50.0, 50.0, 50.0], rate, spiral_length: 60.0).lap
   expect lengths(lap, :spiral) == List.filled(6, 60.0) + [62.5, 62.5]
+}
+
+test "each corner of a circuit has its own radius, and the rate wins at just the tightest" {
+  points = through([(0.0, 0.0), (900.0, 0.0), (300.0, 700.0)])
+  lap = smooth_circuit(points, [100.0, 30.0, 200.0], rate, spiral_length: 60.0).lap
+  expect is_about(lap.length, 2138.923764) and lap.pieces.size == 11
+  expect_pose(lap.at(0.0), 183.831637, 0.0, 0.0)
+
+  bends = [1, 2, 0].map(corner => to_six_places(bend_at(lap, corner).map(curve => curve.length)))
+  expect bends[0] == ["75.488784", "75.488784"]
+  expect bends[1] == ["60.000000", "345.614919", "60.000000"]
+  expect bends[2] == ["60.000000", "137.568811", "60.000000"]
 }
