@@ -1,12 +1,54 @@
 // Fits a spiral, an arc and a second spiral into one corner.
 import ./curve { Clothoid, CurveProblem, Point, Pose, is_positive }
 
+// A corner that turns by fewer radians than this may be just a rounded point on a straight, where
+// spirals of a given length would take about that much from each leg.
+const min_turn_for_length = 0.001
+
 // The shape of a bend, which is symmetrical. Its peak is the curvature between its two spirals.
 // If the turn is slight, the spirals meet, and arc_length is 0.
 pub data Bend { turn: F64, peak: F64, spiral_length: F64, arc_length: F64 }
 
+// Decides which bend a corner gets. It has spirals of the given length, unless there's no such
+// length, the turn is under a thousandth of a radian, or those spirals would steer faster than the
+// rate allows. Then it gets the tightest bend.
+pub fn Bend.fit(turn: F64, radius: F64, max_rate: F64, spiral_length: F64? = none) -> Bend {
+  proved require is_positive(radius), is_positive(max_rate), turn.is_finite()
+  proved require if spiral_length is some(length) { is_positive(length) }
+
+  // Whichever bend it is, it keeps to the radius and the rate.
+  claim result.peak.abs() <= 1.0 / radius
+  claim every curve: Clothoid {
+    if result.includes(curve) { curve.keeps_to_rate(max_rate) }
+  }
+
+  // A spiral length never changes the bend at a corner of under a thousandth of a radian.
+  claim if spiral_length is none or turn.abs() < 0.001 {
+    identical(result, Bend.tightest(turn, radius, max_rate))
+  }
+
+  // Any other bend has that length wherever the rate allows, and a spiral is never cut short.
+  claim if spiral_length is some(length) and turn.abs() >= 0.001 {
+    (if rate_allows(turn, radius, max_rate, length) { result.spiral_length == length })
+      and if is_in_range(turn, radius, max_rate) and 1e-12 <= length <= 1e12 {
+        result.suits_length(turn, radius, max_rate, length)
+      }
+  }
+
+  if spiral_length is some(length) and turn.abs() >= min_turn_for_length {
+    bend = Bend.with_spirals(turn, radius, length)
+    if bend.peak.abs() <= max_rate * length { return bend }
+
+    proof if is_in_range(turn, radius, max_rate) and 1e-12 <= length <= 1e12 {
+      rate_needs_longer(turn.abs(), 1.0 / radius, max_rate, length)
+    }
+  }
+
+  Bend.tightest(turn, radius, max_rate)
+}
+
 // Returns the bend that turns by an angle as tightly as the radius and the rate allow.
-pub fn Bend.fit(turn: F64, radius: F64, max_rate: F64) -> Bend {
+fn Bend.tightest(turn: F64, radius: F64, max_rate: F64) -> Bend {
   proved require is_positive(radius), is_positive(max_rate), turn.is_finite()
 
   claim result.peak.abs() <= 1.0 / radius
@@ -54,36 +96,10 @@ pub fn Bend.fit(turn: F64, radius: F64, max_rate: F64) -> Bend {
   Bend { turn, peak: if turn < 0.0 { -peak } else { peak }, spiral_length, arc_length }
 }
 
-// Returns the bend that turns by an angle with spirals of a given length. If those would change
-// curvature faster than the rate allows, it's the tightest bend instead, whose spirals are longer.
-pub fn Bend.fit_to_length(turn: F64, radius: F64, max_rate: F64, spiral_length: F64) -> Bend {
-  proved require is_positive(radius), is_positive(max_rate), turn.is_finite()
-  proved require is_positive(spiral_length)
-
-  claim result.peak.abs() <= 1.0 / radius
-  claim every curve: Clothoid {
-    if result.includes(curve) { curve.keeps_to_rate(max_rate) }
-  }
-
-  // The length is kept whenever the rate allows it, and a spiral is never cut short.
-  claim if rate_allows(turn, radius, max_rate, spiral_length) {
-    result.spiral_length == spiral_length
-  }
-
-  claim if is_in_range(turn, radius, max_rate) and 1e-12 <= spiral_length <= 1e12 {
-    result.suits_length(turn, radius, max_rate, spiral_length)
-  }
-
+// Returns the bend that turns by an angle with spirals of a given length, however fast they steer.
+fn Bend.with_spirals(turn: F64, radius: F64, spiral_length: F64) -> Bend {
   angle = turn.abs()
   peak = min(1.0 / radius, angle / spiral_length)
-  if peak > max_rate * spiral_length {
-    proof if is_in_range(turn, radius, max_rate) and 1e-12 <= spiral_length <= 1e12 {
-      rate_needs_longer(angle, 1.0 / radius, max_rate, spiral_length)
-    }
-
-    return Bend.fit(turn, radius, max_rate)
-  }
-
   arc_length = if angle > spiral_length / radius { angle * radius - spiral_length } else { 0.0 }
   Bend { turn, peak: if turn < 0.0 { -peak } else { peak }, spiral_length, arc_length }
 }
@@ -151,7 +167,7 @@ pub spec fn Bend.includes(self, curve: Clothoid) -> Bool {
 
 // Whether a bend makes its whole turn, steers at the full rate, and only stops tightening when it
 // reaches its radius or has to start straightening.
-pub spec fn Bend.is_tightest(self, turn: F64, radius: F64, max_rate: F64) -> Bool {
+spec fn Bend.is_tightest(self, turn: F64, radius: F64, max_rate: F64) -> Bool {
   @turn == turn
     and (@peak < 0.0) == (turn < 0.0)
     and is_about(@peak.abs() * (@spiral_length + @arc_length), turn.abs())
@@ -160,14 +176,14 @@ pub spec fn Bend.is_tightest(self, turn: F64, radius: F64, max_rate: F64) -> Boo
 }
 
 // Whether spirals of a length can reach the radius, or make the turn, without breaking the rate.
-pub spec fn rate_allows(turn: F64, radius: F64, max_rate: F64, length: F64) -> Bool {
+spec fn rate_allows(turn: F64, radius: F64, max_rate: F64, length: F64) -> Bool {
   1.0 / radius <= max_rate * length or turn.abs() / length <= max_rate * length
 }
 
 // Whether a bend makes its whole turn with spirals of a length, and with an arc of its radius if
 // the turn is more than they can make. If the rate doesn't allow that, its spirals are longer, but
 // no longer than they have to be.
-pub spec fn Bend.suits_length(self, turn: F64, radius: F64, max_rate: F64, length: F64) -> Bool {
+spec fn Bend.suits_length(self, turn: F64, radius: F64, max_rate: F64, length: F64) -> Bool {
   if not rate_allows(turn, radius, max_rate, length) {
     return @is_tightest(turn, radius, max_rate) and @spiral_length >= length * (1.0 - 1e-12)
   }
@@ -184,7 +200,7 @@ pub spec fn Bend.suits_length(self, turn: F64, radius: F64, max_rate: F64, lengt
 }
 
 // The prover only follows rounding for numbers that have a range.
-pub spec fn is_in_range(turn: F64, radius: F64, max_rate: F64) -> Bool {
+spec fn is_in_range(turn: F64, radius: F64, max_rate: F64) -> Bool {
   1e-16 <= turn.abs() <= 4.0 and 1e-12 <= radius <= 1e12 and 1e-24 <= max_rate <= 1e12
 }
 

@@ -41,7 +41,7 @@ test "a bend leaves one leg and joins the other" {
 test "a bend joins its legs when it only just has an arc, or only just has none" {
   turn = 0.25 + each(1.0, -1.0) * 0.1.powi(each(2..=17))
   expect_joins_its_legs(Bend.fit(turn, 2.0, 1.0), turn)
-  expect_joins_its_legs(Bend.fit_to_length(turn, 240.0, 1.0, 60.0), turn)
+  expect_joins_its_legs(Bend.fit(turn, 240.0, 1.0, 60.0), turn)
 }
 
 test "a spiral that's too short for a float still has a length" {
@@ -51,35 +51,35 @@ test "a spiral that's too short for a float still has a length" {
 
 test "spirals of a given length leave the rest of the turn to the arc" {
   side = each(1.0, -1.0)
-  expect Bend.fit_to_length(1.5 * side, 1000.0, 0.0004, 60.0)
+  expect Bend.fit(1.5 * side, 1000.0, 0.0004, 60.0)
     == Bend { turn: 1.5 * side, peak: 0.001 * side, spiral_length: 60.0, arc_length: 1440.0 }
 }
 
 test "spirals of a given length meet at the curvature that just makes a slight turn" {
-  expect Bend.fit_to_length(-0.125, 100.0, 0.0004, 64.0)
+  expect Bend.fit(-0.125, 100.0, 0.0004, 64.0)
     == Bend { turn: -0.125, peak: -1.0 / 512.0, spiral_length: 64.0, arc_length: 0.0 }
 }
 
 test "a turn of just the length divided by the radius has no arc, however that rounds" {
   radius = F64(each(20..200))
-  expect Bend.fit_to_length(60.0 / radius, radius, 1.0, 60.0).arc_length == 0.0
-  expect Bend.fit_to_length(60.001 / radius, radius, 1.0, 60.0).arc_length.is_near(0.001, 1e-13)
+  expect Bend.fit(60.0 / radius, radius, 1.0, 60.0).arc_length == 0.0
+  expect Bend.fit(60.001 / radius, radius, 1.0, 60.0).arc_length.is_near(0.001, 1e-13)
 }
 
 test "spirals that would be too short for the rate are lengthened, with an arc or without" {
   (turn, radius, length) = each((3.0, 40.0, 62.5), (1.69, 10.0, 65.0))
-  bend = Bend.fit_to_length(turn, radius, 0.0004, 60.0)
+  bend = Bend.fit(turn, radius, 0.0004, 60.0)
   expect bend == Bend.fit(turn, radius, 0.0004) and bend.spiral_length.is_near(length, 1e-13)
 }
 
 test "a slight turn keeps the given length, even if its radius would need longer spirals" {
-  expect Bend.fit_to_length(1.43, 10.0, 0.0004, 60.0).spiral_length == 60.0
+  expect Bend.fit(1.43, 10.0, 0.0004, 60.0).spiral_length == 60.0
 }
 
 test "a rate that only just allows the given length gives it, to within rounding" {
   radius = F64(each(40..200))
   (turn, max_rate) = each((3.0, 1.0 / (radius * 60.0)), (1.0 / radius, 1.0 / (radius * 3600.0)))
-  bend = Bend.fit_to_length(turn, radius, max_rate, 60.0)
+  bend = Bend.fit(turn, radius, max_rate, 60.0)
   expect bend.spiral_length.is_near(60.0, 3e-14)
   expect bend.peak <= max_rate * bend.spiral_length
 }
@@ -87,5 +87,7 @@ test "a rate that only just allows the given length gives it, to within rounding
 test "a bend with spirals of a given length leaves one leg and joins the other" {
   turn = each(1e-12, 1e-3, 0.5, 1.0, 2.0, 3.0, 3.14) * each(1.0, -1.0)
   (radius, max_rate) = (each(1e-6, 1.0, 300.0, 1e9), each(1e-9, 1e-3, 1e12))
-  expect_joins_its_legs(Bend.fit_to_length(turn, radius, max_rate, each(1e-6, 60.0, 1e9)), turn)
+  length = each(1e-6, 60.0, 1e9)
+  expect_joins_its_legs(Bend.fit(turn, radius, max_rate, length), turn)
+  expect_joins_its_legs(Bend.with_spirals(turn, radius, length), turn)
 }

@@ -3,7 +3,7 @@
 
 pub module
 
-import ./bend { Bend, is_in_range, rate_allows }
+import ./bend { Bend }
 import ./circuit
 import ./curve { is_positive }
 import ./layout {
@@ -28,10 +28,6 @@ pub type Progress = circuit.Progress
 pub type Problem = problem.Problem
 pub type CircuitProblem = problem.CircuitProblem
 pub type Shortfall = problem.Shortfall
-
-// A corner that turns by fewer radians than this may be just a rounded point on a straight, where
-// spirals of a given length would take about that much from each leg.
-const min_turn_for_length = 0.001
 
 // Returns a path from the first point to the last, with a spiral, an arc and a second spiral in
 // each corner. There's a radius for each point but those two, so radii[0] is for points[1].
@@ -237,54 +233,21 @@ fn fit_bends(
   proved require every index in 1..legs.size { 0 <= legs[index].from - first < radii.size }
   proved require is_valid_spiral_length(spiral_length)
 
-  // With no spiral length, or at a corner of under a thousandth of a radian, each bend is as tight
-  // as its own corner's radius allows, whatever the other radii are.
+  // Each bend is fitted to its own corner's turn and radius, whatever the others are.
   claim result.size == legs.size - 1
   claim every index, bend in result {
     spec leg = legs[index + 1]
-    spec radius = radii[leg.from - first]
-    if (spiral_length is none or leg.turn.abs() < 0.001)
-        and is_in_range(leg.turn, radius, max_rate) {
-      bend.is_tightest(leg.turn, radius, max_rate)
-    }
+    identical(bend, Bend.fit(leg.turn, radii[leg.from - first], max_rate, spiral_length))
   }
 
-  // A spiral length never changes the bend at a corner of under a thousandth of a radian.
-  claim every index, bend in result {
-    spec leg = legs[index + 1]
-    if spiral_length is none or leg.turn.abs() < 0.001 {
-      identical(bend, Bend.fit(leg.turn, radii[leg.from - first], max_rate))
-    }
-  }
-
-  // Every other bend has spirals of that length wherever the rate allows, and makes its turn.
-  claim if spiral_length is some(length) {
-    every index, bend in result {
-      spec leg = legs[index + 1]
-      spec radius = radii[leg.from - first]
-      if leg.turn.abs() >= 0.001 {
-        (if rate_allows(leg.turn, radius, max_rate, length) { bend.spiral_length == length })
-          and if is_in_range(leg.turn, radius, max_rate) and 1e-12 <= length <= 1e12 {
-            bend.suits_length(leg.turn, radius, max_rate, length)
-          }
-      }
-    }
-  }
-
+  // So it keeps to that radius, and to the rate.
   claim every index, bend in result {
     bend.peak.abs() <= 1.0 / radii[legs[index + 1].from - first] and every curve: Clothoid {
       if bend.includes(curve) { curve.keeps_to_rate(max_rate) }
     }
   }
 
-  legs[1..].map(leg => {
-    radius = radii[leg.from - first]
-    if spiral_length is some(length) and leg.turn.abs() >= min_turn_for_length {
-      Bend.fit_to_length(leg.turn, radius, max_rate, length)
-    } else {
-      Bend.fit(leg.turn, radius, max_rate)
-    }
-  })
+  legs[1..].map(leg => Bend.fit(leg.turn, radii[leg.from - first], max_rate, spiral_length))
 }
 
 // Returns the most curvature that a piece may have, which is none at all outside a bend.

@@ -65,12 +65,3 @@ test "a polyline that ends where it began has no bend there" {
   corners = smooth(points, [10.0, 10.0], 0.01).pieces.map(piece => piece.corner)
   expect corners == [none, 1, 1, 1, none, 2, 2, 2, none]
 }
-
-test "a turn of just a thousandth of a radian gets the spiral length, and a float less doesn't" {
-  var legs = legs_of(through([(0.0, 0.0), (1000.0, 0.0), (2000.0, 1.0)]))
-  legs[1].turn = each(0.001, -0.001)
-  expect fit_bends(legs, [50.0], 0.0004, 60.0)[0].spiral_length == 60.0
-
-  legs[1].turn = legs[1].turn.nextafter(0.0)
-  expect fit_bends(legs, [50.0], 0.0004, 60.0) == fit_bends(legs, [50.0], 0.0004, none)
-}

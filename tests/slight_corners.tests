@@ -1,6 +1,7 @@
 // Corners that turn by less than a thousandth of a radian. A spiral length doesn't change their
 // bends, and rounding can move the slightest of them to a close point.
 import vectors { vec2 }
+import ../bend { Bend }
 import ../clothoid { Path, Point, smooth, smooth_circuit }
 import ./helpers {
   bend_at, circuit_of, expect_pose, is_about, lengths, pose, rate, rectangle, shapes, through,
@@ -15,6 +16,14 @@ test "the spiral length is used from a thousandth of a radian, either way" {
   expect shapes(track) == [:straight, :spiral, :spiral, :straight]
   expect to_six_places(lengths(track, :spiral)) == [spiral, spiral]
   expect is_about(track.length, length)
+}
+
+test "a turn of just a thousandth of a radian gets the spiral length, and a float less doesn't" {
+  turn = each(0.001, -0.001)
+  expect Bend.fit(turn, 50.0, rate, 60.0).spiral_length == 60.0
+
+  less = turn.nextafter(0.0)
+  expect Bend.fit(less, 50.0, rate, 60.0) == Bend.fit(less, 50.0, rate)
 }
 
 test "a corner that barely turns still keeps to its radius" {
