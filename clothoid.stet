@@ -1,5 +1,5 @@
 // Evaluates clothoids, the spirals whose curvature changes steadily with distance, and fits them
-// into the corners of a polyline so that steering never jumps.
+// into the corners of a polyline or a circuit so that steering never jumps.
 
 pub module
 
@@ -209,7 +209,7 @@ pub fn smooth_circuit(
     fails :repeated_point(_)
   }
 
-  legs = lap_legs_of(points)
+  legs = lap_legs_of(points) catch refusal { fail CircuitProblem.of(refusal) }
   prove every leg in legs { leg.rounding == rounding_between(points, leg.from, leg.to) }
 
   if radii.size != points.size { fail :wrong_radius_count }
@@ -217,7 +217,8 @@ pub fn smooth_circuit(
   if not is_positive(max_rate) { fail :bad_rate }
   if spiral_length is some(length) and not is_positive(length) { fail :bad_spiral_length }
 
-  lap = lay_out_lap(points, legs, fit_bends(legs, radii, max_rate, spiral_length, first: 0))
+  bends = fit_bends(legs, radii, max_rate, spiral_length, first: 0)
+  lap = lay_out_lap(points, legs, bends) catch refusal { fail CircuitProblem.of(refusal) }
   Circuit.of(lap, whole_turns_of(legs))
 }
 

@@ -1,9 +1,9 @@
 // Shares out each leg of a polyline between its bends and a straight, and joins them into a path.
 import ./bend { Bend }
-import ./curve { Clothoid, Point, Pose }
+import ./curve { Clothoid, CurveProblem, Point, Pose }
 import ./path { Path, Piece }
 import ./polyline { Leg, first_listed }
-import ./problem { CircuitProblem, Problem, Shortfall }
+import ./problem { Problem, Shortfall, TooLong }
 
 // A missing length is overstated by this fraction of what the leg needs. Moving points apart rounds
 // their angles anew, so a leg that grew by exactly what it lacked would often be refused again.
@@ -21,14 +21,17 @@ pub fn lay_out(points: [Point], legs: [Leg], bends: [Bend]) -> Path fails Proble
 
   claim if setbacks_of(bends) returns room and has_short_leg(legs, room) { fails :too_close(_) }
 
-  setbacks = setbacks_of(bends)
+  // The input is valid by now, so a curve is only refused if one of its numbers is too large.
+  setbacks = setbacks_of(bends) catch CurveProblem(_) | TooLong {} { fail :out_of_range }
   shortfalls = shortfalls_of(legs, setbacks)
   if not shortfalls.is_empty() { fail :too_close(shortfalls) }
-  join(points, legs, bends, setbacks, none) catch _ { fail :out_of_range }
+  join(points, legs, bends, setbacks, none) catch CurveProblem(_) | TooLong {} {
+    fail :out_of_range
+  }
 }
 
 // Lays one lap of a circuit along its legs, of which the last is the first again.
-pub fn lay_out_lap(points: [Point], legs: [Leg], bends: [Bend]) -> Path fails CircuitProblem {
+pub fn lay_out_lap(points: [Point], legs: [Leg], bends: [Bend]) -> Path fails Problem {
   proved require legs.size == bends.size + 1, bends.size > 0
   proved require legs[bends.size].length == legs[0].length
 
@@ -49,7 +52,7 @@ pub fn lay_out_lap(points: [Point], legs: [Leg], bends: [Bend]) -> Path fails Ci
   claim if setbacks_of(bends) returns own and has_short_lap_leg(legs, own) { fails :too_close(_) }
 
   // The first leg starts with the lap's last bend, and the last leg ends with its first.
-  var setbacks = setbacks_of(bends) catch _ { fail :out_of_range }
+  var setbacks = setbacks_of(bends) catch CurveProblem(_) | TooLong {} { fail :out_of_range }
   setbacks[0] = setbacks[bends.size]
   setbacks[legs.size] = setbacks[1]
 
@@ -69,12 +72,13 @@ pub fn lay_out_lap(points: [Point], legs: [Leg], bends: [Bend]) -> Path fails Ci
   }
 
   start = legs[0].direction.dot(points[0] - points[legs[0].from])
-  join(points, legs, bends, setbacks, start) catch _ { fail :out_of_range }
+  join(points, legs, bends, setbacks, start) catch CurveProblem(_) | TooLong {} {
+    fail :out_of_range
+  }
 }
 
 // Returns the length that's set aside at the start of each leg, and at the end of the last.
-pub fn setbacks_of(bends: [Bend]) -> List<F64> fails Problem {
-  claim succeeds or fails :out_of_range
+pub fn setbacks_of(bends: [Bend]) -> List<F64> fails CurveProblem | TooLong {
   claim if succeeds {
     result.size == bends.size + 2
       and result[0] == result[bends.size + 1] == 0.0
@@ -83,10 +87,10 @@ pub fn setbacks_of(bends: [Bend]) -> List<F64> fails Problem {
 
   var setbacks: List<F64> = [0.0]
   for bend in bends {
-    setback = bend.setback() catch _ { fail :out_of_range }
+    setback = bend.setback()
 
     // A leg has to hold the sum of two setbacks.
-    if not (2.0 * setback).is_finite() { fail :out_of_range }
+    if not (2.0 * setback).is_finite() { fail TooLong {} }
     setbacks.push(setback)
   }
 
@@ -121,7 +125,8 @@ fn shortfalls_of(legs: [Leg], setbacks: [F64]) -> List<Shortfall> {
 
 // Each straight and bend is placed from the polyline, and not from the end of the piece before it,
 // so errors don't build up along the path. For a lap, `start` is how far along its leg point 0 is.
-fn join(points: [Point], legs: [Leg], bends: [Bend], setbacks: [F64], start: F64?) -> Path {
+fn join(points: [Point], legs: [Leg], bends: [Bend], setbacks: [F64], start: F64?) -> Path
+    fails CurveProblem | TooLong {
   proved require legs.size == bends.size + 1, setbacks.size == legs.size + 1
   proved require if start is none {
     setbacks[0] == setbacks[legs.size] == 0.0

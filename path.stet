@@ -1,5 +1,6 @@
 // A chain of clothoids, and the pose at any distance along it.
 import ./curve { Clothoid, Pose }
+import ./problem { TooLong }
 
 pub type Shape = straight | spiral | arc
 
@@ -25,9 +26,6 @@ pub type Path { pub readonly pieces: List<Piece>, pub readonly length: F64 }
   claim every index, piece in @pieces {
     piece.curve.start.curvature == curvature_after(@pieces, index)
   }
-
-// The path's length has overflowed.
-pub data TooLong {}
 
 internal fn Path.empty() -> Path { Path { pieces: [], length: 0.0 } }
 

@@ -1,7 +1,7 @@
-// Finds a polyline's corners, and the legs between them.
+// Finds the corners of a polyline or a circuit, and the legs between them.
 import math { pi, tau }
 import ./curve { Point }
-import ./problem { CircuitProblem, Problem }
+import ./problem { Problem, TooLong }
 
 // A turn has to be sharper than this to be described as going straight back.
 const min_reversal = 179.0.to_radians()
@@ -43,7 +43,7 @@ pub fn legs_of(points: [Point]) -> List<Leg> fails Problem {
   // A repeated point is refused and not merged, since its two radii could disagree.
   if find_repeat(points) is some(index) { fail :repeated_point(index) }
 
-  var legs = straights_of(points)
+  var legs = straights_of(points) catch TooLong { fail :out_of_range }
   for index in 1..legs.size {
     invariant are_chained(legs, points) and point_after(legs, legs.size) == points.size - 1
 
@@ -56,7 +56,7 @@ pub fn legs_of(points: [Point]) -> List<Leg> fails Problem {
 // Returns the legs that a lap of a circuit runs along. The first leaves point 0 or runs through it.
 // The lap ends on that leg too, so it's listed again, with the turn and the heading that it has
 // then.
-pub fn lap_legs_of(points: [Point]) -> List<Leg> fails CircuitProblem {
+pub fn lap_legs_of(points: [Point]) -> List<Leg> fails Problem {
   claim if succeeds { go_once_round(result, points) }
   claim if succeeds or fails :out_of_range or fails :turns_back(_) {
     every at in 0..points.size { not is_repeated_round(points, at) }
@@ -69,14 +69,14 @@ pub fn lap_legs_of(points: [Point]) -> List<Leg> fails CircuitProblem {
   prove every at in 0..points.size { is_repeated_round(points, at) == is_repeated(closed, at + 1) }
   if find_repeat(closed) is some(index) { fail :repeated_point(index - 1) }
 
-  var legs = straights_round(points) catch _ { fail :out_of_range }
+  var legs = straights_round(points) catch TooLong { fail :out_of_range }
 
   // A lap comes to a corner at point 0 last, but a reversal there has to be named first.
   if legs[0].from == 0 and legs[legs.size - 2].turns_back_into(legs[0]) { fail :turns_back(0) }
   for index in 1..legs.size {
     invariant go_once_round(legs, points)
 
-    legs[index] = legs[index].after(legs[index - 1]) catch _ { fail :turns_back(legs[index].from) }
+    legs[index] = legs[index].after(legs[index - 1])
   }
 
   legs
@@ -116,7 +116,7 @@ fn find_repeat(points: [Point]) -> Int? {
 }
 
 // Returns the legs without their turns.
-fn straights_of(points: [Point]) -> List<Leg> fails Problem {
+fn straights_of(points: [Point]) -> List<Leg> fails TooLong {
   proved require points.size >= 2
 
   claim if succeeds {
@@ -146,7 +146,7 @@ fn straights_of(points: [Point]) -> List<Leg> fails Problem {
 }
 
 // Returns a lap's legs without their turns.
-fn straights_round(points: [Point]) -> List<Leg> fails Problem {
+fn straights_round(points: [Point]) -> List<Leg> fails TooLong {
   claim if succeeds { go_once_round(result, points) }
 
   corners = corners_round(points)
@@ -165,7 +165,7 @@ fn straights_round(points: [Point]) -> List<Leg> fails Problem {
 }
 
 // Returns the indexes of a circuit's corners, from the lowest to the highest.
-fn corners_round(points: [Point]) -> List<Int> fails Problem {
+fn corners_round(points: [Point]) -> List<Int> fails TooLong {
   claim if succeeds {
     result.size > 0 and every at in 1..result.size { result[at - 1] < result[at] }
   }
@@ -199,14 +199,14 @@ fn corners_round(points: [Point]) -> List<Int> fails Problem {
   kept[wrap..].map(corner => corner - points.size) + kept[..wrap]
 }
 
-fn leg_between(points: [Point], from: Int, to: Int) -> Leg fails Problem {
+fn leg_between(points: [Point], from: Int, to: Int) -> Leg fails TooLong {
   claim if succeeds {
     result.from == from and result.to == to and result.is_measured_on(points)
   }
 
   span = points[to] - points[from]
   length = span.x.hypot(span.y)
-  if not length.is_finite() { fail :out_of_range }
+  if not length.is_finite() { fail TooLong {} }
 
   // Scaling first keeps the direction accurate for the smallest floats.
   direction = span.map(part => part / span.max_abs_component()).normalize()
@@ -235,6 +235,8 @@ fn Leg.turns_back_into(self, next: Leg) -> Bool {
 
 // Returns this leg with the turn that leads into it.
 fn Leg.after(self, previous: Leg) -> Leg fails Problem {
+  claim succeeds or fails :turns_back(_)
+
   if previous.turns_back_into(self) { fail :turns_back(@from) }
   turn = previous.direction.cross(@direction).atan2(previous.direction.dot(@direction))
 

@@ -1,4 +1,4 @@
-// Why a polyline can't be smoothed. Every index is into its points, counting from 0.
+// Why a polyline or a circuit can't be smoothed. Every index is into its points, counting from 0.
 
 pub type Problem =
   | too_close(List<Shortfall>)
@@ -12,7 +12,12 @@ pub type Problem =
   | bad_spiral_length
   | out_of_range
 
-// A circuit has the same problems, but its limits are different and so are its texts.
+// A circuit has the same problems, but four of them have their own texts. The cases can't be shared
+// without changing something for callers. An alias would have a polyline's texts, and a wrapper
+// wouldn't match `:too_close(_)`. With one generic type for both, a function that calls `smooth`
+// and `smooth_circuit` couldn't pass on both failures.
+//
+// So the package works with `Problem` throughout, and `smooth_circuit` converts it at the end.
 pub type CircuitProblem =
   | too_close(List<Shortfall>)
   | too_few_points
@@ -28,6 +33,25 @@ pub type CircuitProblem =
 // Two points that are too close for the bends between them, and how much farther apart they'd have
 // to be. Each is a corner or an end of the polyline.
 pub data Shortfall { from: Int, to: Int, missing: F64 }
+
+// What a helper fails with if its only fault is a distance that's too large for a float. A caller
+// gets it as `:out_of_range`.
+pub data TooLong {}
+
+internal fn CircuitProblem.of(take problem: Problem) -> CircuitProblem {
+  match take problem {
+    :too_close(shortfalls) => :too_close(shortfalls)
+    :too_few_points => :too_few_points
+    :bad_point(index) => :bad_point(index)
+    :repeated_point(index) => :repeated_point(index)
+    :turns_back(index) => :turns_back(index)
+    :wrong_radius_count => :wrong_radius_count
+    :bad_radius(index) => :bad_radius(index)
+    :bad_rate => :bad_rate
+    :bad_spiral_length => :bad_spiral_length
+    :out_of_range => :out_of_range
+  }
+}
 
 Problem is Shown {
   fn text(self) -> Text {

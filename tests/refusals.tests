@@ -1,6 +1,6 @@
 // Which refusal each fault gets, and which comes first. Short legs are in short_legs.tests, and the
 // refusals' texts are in problem.tests.
-import clothoid { smooth, smooth_circuit }
+import clothoid { CircuitProblem, Problem, smooth, smooth_circuit }
 import vectors { vec2 }
 import ./helpers {
   circuit_of, cramped, narrow, rate, rectangle, right_angle, shapes, straight, through,
@@ -134,4 +134,14 @@ test "a lap that's too long for a float is refused" {
   square = [(0.0, 0.0), (3e307, 0.0), (3e307, 3e307), (0.0, 3e307)]
   expect circuit_of(square) succeeds
   expect circuit_of(square[..] + square[..]) fails :out_of_range
+}
+
+fn total_length(pairs: [(F64, F64)]) -> F64 fails Problem | CircuitProblem {
+  smooth(through(pairs), List.filled(max(pairs.size - 2, 0), 50.0), rate).length
+    + circuit_of(pairs).lap.length
+}
+
+test "a caller can pass on the refusals of both calls, and tell them apart" {
+  expect total_length(rectangle[..1]) fails Problem(:too_few_points)
+  expect total_length(rectangle[..2]) fails CircuitProblem(:too_few_points)
 }
