@@ -15,9 +15,14 @@ pub type Circuit { pub readonly lap: Path, pub readonly whole_turns: Int }
   // Every path starts with no curvature, so there's no jump in it at the start line.
   claim @lap.length > 0.0 and @lap.final_curvature() == 0.0
 
-internal fn Circuit.of(take lap: Path, whole_turns: Int) -> Circuit {
+internal fn Circuit.of(take lap: Path) -> Circuit {
   proved require lap.length > 0.0, lap.final_curvature() == 0.0
 
+  claim identical(result.lap, lap)
+
+  (first, last) = (lap.pieces[0].curve, lap.pieces[lap.pieces.size - 1].curve)
+  turns = (last.end().heading - first.start.heading) / tau
+  whole_turns = turns.round().to_int() else panic("each bend adds less than half a turn")
   Circuit { lap, whole_turns }
 }
 

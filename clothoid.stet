@@ -6,14 +6,9 @@ pub module
 import ./bend { Bend }
 import ./circuit
 import ./curve { is_positive }
-import ./layout {
-  follows_plan, has_short_lap_leg, has_short_leg, lay_out, lay_out_lap, lists_short_lap_legs,
-  lists_short_legs, setbacks_of,
-}
+import ./layout { follows_plan, has_short_leg, lay_out, lists_short_legs, straights_of }
 import ./path
-import ./polyline {
-  Leg, is_repeated, is_repeated_round, lap_legs_of, legs_of, rounding_between, whole_turns_of,
-}
+import ./polyline { Form, Leg, is_repeated, legs_of, rounding_between }
 import ./problem
 
 pub type Point = curve.Point
@@ -48,18 +43,21 @@ pub fn smooth(points: [Point], radii: [F64], max_rate: F64, spiral_length: F64? 
 
   // Each corner has the bend that was fitted to it, and nothing else curves.
   claim if succeeds {
-    legs_of(points) returns found
-      and follows_plan(result, found, fit_bends(found, radii, max_rate, spiral_length))
+    legs_of(points, :open) returns found
+      and follows_plan(result, found, fit_bends(found, :open, radii, max_rate, spiral_length))
   }
 
   // A refusal for want of room lists every leg that's too short, and there's at least one.
   claim if fails :too_close(shortfalls) {
-    legs_of(points) returns found
+    legs_of(points, :open) returns found
       and are_valid_limits(points, radii, max_rate)
       and is_valid_spiral_length(spiral_length)
-      and setbacks_of(fit_bends(found, radii, max_rate, spiral_length)) returns setbacks
+      and straights_of(
+        found,
+        fit_bends(found, :open, radii, max_rate, spiral_length),
+      ) returns straights
       and shortfalls.size > 0
-      and lists_short_legs(shortfalls, found, setbacks)
+      and lists_short_legs(shortfalls, found, straights)
   }
 
   // No missing length is so small that adding it to a point would be lost to rounding.
@@ -70,11 +68,14 @@ pub fn smooth(points: [Point], radii: [F64], max_rate: F64, spiral_length: F64? 
   }
 
   // A leg that's too short always gets that refusal.
-  claim if legs_of(points) returns found
+  claim if legs_of(points, :open) returns found
       and are_valid_limits(points, radii, max_rate)
       and is_valid_spiral_length(spiral_length)
-      and setbacks_of(fit_bends(found, radii, max_rate, spiral_length)) returns setbacks
-      and has_short_leg(found, setbacks) {
+      and straights_of(
+        found,
+        fit_bends(found, :open, radii, max_rate, spiral_length),
+      ) returns straights
+      and has_short_leg(found, straights) {
     fails :too_close(_)
   }
 
@@ -82,7 +83,8 @@ pub fn smooth(points: [Point], radii: [F64], max_rate: F64, spiral_length: F64? 
   claim if fails :too_few_points { points.size < 2 }
   claim if fails :bad_point(at) { points.get(at) is some(point) and not point.is_finite() }
   claim if fails :repeated_point(at) {
-    is_repeated(points, at) and every earlier in 1..at { not is_repeated(points, earlier) }
+    is_repeated(points, :open, at)
+      and every earlier in 1..at { not is_repeated(points, :open, earlier) }
   }
 
   claim if fails :wrong_radius_count { radii.size != points.size - 2 }
@@ -94,7 +96,7 @@ pub fn smooth(points: [Point], radii: [F64], max_rate: F64, spiral_length: F64? 
 
   // A bad spiral length is refused straight after a bad rate, whether or not there are corners.
   claim (fails :bad_spiral_length)
-    == (legs_of(points) returns _
+    == (legs_of(points, :open) returns _
       and are_valid_limits(points, radii, max_rate)
       and not is_valid_spiral_length(spiral_length))
 
@@ -109,11 +111,11 @@ pub fn smooth(points: [Point], radii: [F64], max_rate: F64, spiral_length: F64? 
   // A point that's given twice is always refused as that, unless some point isn't finite.
   spec are_finite = points.all(point => point.is_finite())
   claim if points.size >= 2 and not are_finite { fails :bad_point(_) }
-  claim if are_finite and (any at in 1..points.size { is_repeated(points, at) }) {
+  claim if are_finite and (any at in 1..points.size { is_repeated(points, :open, at) }) {
     fails :repeated_point(_)
   }
 
-  legs = legs_of(points)
+  legs = legs_of(points, :open)
 
   // This ties a missing length to its points' rounding, which otherwise takes a long search.
   prove every leg in legs { leg.rounding == rounding_between(points, leg.from, leg.to) }
@@ -123,7 +125,7 @@ pub fn smooth(points: [Point], radii: [F64], max_rate: F64, spiral_length: F64? 
   if not is_positive(max_rate) { fail :bad_rate }
   if spiral_length is some(length) and not is_positive(length) { fail :bad_spiral_length }
 
-  lay_out(points, legs, fit_bends(legs, radii, max_rate, spiral_length))
+  lay_out(points, :open, legs, fit_bends(legs, :open, radii, max_rate, spiral_length))
 }
 
 // Returns a closed circuit through at least three points, of which the last leads back to the
@@ -145,22 +147,21 @@ pub fn smooth_circuit(
 
   // Each corner has the bend that was fitted to it, and nothing else curves.
   claim if succeeds {
-    lap_legs_of(points) returns found
-      and follows_plan(
-        result.lap,
-        found,
-        fit_bends(found, radii, max_rate, spiral_length, first: 0),
-      )
+    legs_of(points, :closed) returns found
+      and follows_plan(result.lap, found, fit_bends(found, :closed, radii, max_rate, spiral_length))
   }
 
   // A refusal for want of room lists every leg that's too short, and there's at least one.
   claim if fails :too_close(shortfalls) {
-    lap_legs_of(points) returns found
+    legs_of(points, :closed) returns found
       and are_valid_circuit_limits(points, radii, max_rate)
       and is_valid_spiral_length(spiral_length)
-      and setbacks_of(fit_bends(found, radii, max_rate, spiral_length, first: 0)) returns setbacks
+      and straights_of(
+        found,
+        fit_bends(found, :closed, radii, max_rate, spiral_length),
+      ) returns straights
       and shortfalls.size > 0
-      and lists_short_lap_legs(shortfalls, found, setbacks)
+      and lists_short_legs(shortfalls, found, straights)
   }
 
   // No missing length is so small that adding it to a point would be lost to rounding.
@@ -171,11 +172,14 @@ pub fn smooth_circuit(
   }
 
   // A leg that's too short always gets that refusal.
-  claim if lap_legs_of(points) returns found
+  claim if legs_of(points, :closed) returns found
       and are_valid_circuit_limits(points, radii, max_rate)
       and is_valid_spiral_length(spiral_length)
-      and setbacks_of(fit_bends(found, radii, max_rate, spiral_length, first: 0)) returns setbacks
-      and has_short_lap_leg(found, setbacks) {
+      and straights_of(
+        found,
+        fit_bends(found, :closed, radii, max_rate, spiral_length),
+      ) returns straights
+      and has_short_leg(found, straights) {
     fails :too_close(_)
   }
 
@@ -183,8 +187,8 @@ pub fn smooth_circuit(
   claim (fails :too_few_points) == (points.size < 3)
   claim if fails :bad_point(at) { points.get(at) is some(point) and not point.is_finite() }
   claim if fails :repeated_point(at) {
-    is_repeated_round(points, at)
-      and every earlier in 0..at { not is_repeated_round(points, earlier) }
+    is_repeated(points, :closed, at)
+      and every earlier in 0..at { not is_repeated(points, :closed, earlier) }
   }
 
   claim if fails :wrong_radius_count { radii.size != points.size }
@@ -193,7 +197,7 @@ pub fn smooth_circuit(
 
   // A bad spiral length is refused straight after a bad rate.
   claim (fails :bad_spiral_length)
-    == (lap_legs_of(points) returns _
+    == (legs_of(points, :closed) returns _
       and are_valid_circuit_limits(points, radii, max_rate)
       and not is_valid_spiral_length(spiral_length))
 
@@ -205,11 +209,11 @@ pub fn smooth_circuit(
   claim if points.size >= 3 and not are_finite { fails :bad_point(_) }
   claim if points.size >= 3
       and are_finite
-      and (any at in 0..points.size { is_repeated_round(points, at) }) {
+      and (any at in 0..points.size { is_repeated(points, :closed, at) }) {
     fails :repeated_point(_)
   }
 
-  legs = lap_legs_of(points) catch refusal { fail CircuitProblem.of(refusal) }
+  legs = legs_of(points, :closed) catch refusal { fail CircuitProblem.of(refusal) }
   prove every leg in legs { leg.rounding == rounding_between(points, leg.from, leg.to) }
 
   if radii.size != points.size { fail :wrong_radius_count }
@@ -217,38 +221,42 @@ pub fn smooth_circuit(
   if not is_positive(max_rate) { fail :bad_rate }
   if spiral_length is some(length) and not is_positive(length) { fail :bad_spiral_length }
 
-  bends = fit_bends(legs, radii, max_rate, spiral_length, first: 0)
-  lap = lay_out_lap(points, legs, bends) catch refusal { fail CircuitProblem.of(refusal) }
-  Circuit.of(lap, whole_turns_of(legs))
+  bends = fit_bends(legs, :closed, radii, max_rate, spiral_length)
+  lap = lay_out(points, :closed, legs, bends) catch refusal { fail CircuitProblem.of(refusal) }
+  Circuit.of(lap)
 }
 
-// Returns the bend that leads into each leg but the first. radii[0] is for the point `first`.
+// Returns the bend at the end of each leg that leads into another.
 fn fit_bends(
   legs: [Leg],
+  form: Form,
   radii: [F64],
   max_rate: F64,
   spiral_length: F64?,
-  first: Int = 1,
 ) -> List<Bend> {
+  spec first = form.first_inner
+
   proved require legs.size > 0, is_positive(max_rate), radii.all(radius => is_positive(radius))
-  proved require every index in 1..legs.size { 0 <= legs[index].from - first < radii.size }
+  proved require every index in 0..legs.size - first { 0 <= legs[index].to - first < radii.size }
   proved require is_valid_spiral_length(spiral_length)
 
   // Each bend is fitted to its own corner's turn and radius, whatever the others are.
-  claim result.size == legs.size - 1
+  claim result.size == legs.size - first
   claim every index, bend in result {
-    spec leg = legs[index + 1]
-    identical(bend, Bend.fit(leg.turn, radii[leg.from - first], max_rate, spiral_length))
+    spec leg = legs[index]
+    identical(bend, Bend.fit(leg.turn, radii[leg.to - first], max_rate, spiral_length))
   }
 
   // So it keeps to that radius, and to the rate.
   claim every index, bend in result {
-    bend.peak.abs() <= 1.0 / radii[legs[index + 1].from - first] and every curve: Clothoid {
+    bend.peak.abs() <= 1.0 / radii[legs[index].to - first] and every curve: Clothoid {
       if bend.includes(curve) { curve.keeps_to_rate(max_rate) }
     }
   }
 
-  legs[1..].map(leg => Bend.fit(leg.turn, radii[leg.from - first], max_rate, spiral_length))
+  legs[..legs.size - form.first_inner].map(leg => {
+    Bend.fit(leg.turn, radii[leg.to - form.first_inner], max_rate, spiral_length)
+  })
 }
 
 // Returns the most curvature that a piece may have, which is none at all outside a bend.

@@ -65,3 +65,13 @@ test "a polyline that ends where it began has no bend there" {
   corners = smooth(points, [10.0, 10.0], 0.01).pieces.map(piece => piece.corner)
   expect corners == [none, 1, 1, 1, none, 2, 2, 2, none]
 }
+
+test "the heading keeps counting around a loop" {
+  square = through([(0.0, 0.0), (1.0, 0.0), (1.0, 1.0), (0.0, 1.0)])
+  track = smooth(List.filled_by(41, index => square[index % 4]), List.filled(39, 0.1), 1000.0)
+  straights = track.pieces.filter(piece => piece.shape() == :straight)
+  expect straights.size == 40
+  for index, piece in straights {
+    expect piece.curve.start.heading.is_near(F64(index) * pi / 2.0, 1e-13)
+  }
+}

@@ -10,7 +10,15 @@ const min_reversal = 179.0.to_radians()
 // floats. It's a power of two, which adds no rounding, and under a trillion, so a limit is finite.
 const zoom = F64(1 << 39)
 
-// A straight line between two points, each of which is a corner or an end of the polyline.
+// A polyline is open, and has two ends. A circuit is closed, so its last point leads back to its
+// first. `first_inner` is the first point that isn't an end, and the first leg that follows
+// another.
+pub table Form | min_points: Int | end_count: Int | first_inner: Int {
+  open         | 2               | 2              | 1
+  closed       | 3               | 0              | 0
+}
+
+// A straight line between two points, each of which is a corner or an end of a polyline.
 pub data Leg {
   from: Int,
   to: Int,
@@ -18,84 +26,66 @@ pub data Leg {
   length: F64,
   // How far rounding may have moved something that's worked out from its two points.
   rounding: F64,
-  // The angle from the previous leg, which is 0 for the first.
-  turn: F64 = 0.0,
-  // This counts whole turns, so it doesn't jump at pi.
+  // This is from -pi to pi.
   heading: F64,
+  // The angle into the next leg, which is 0 at the end of a polyline.
+  turn: F64 = 0.0,
 } where length > 0.0, rounding >= 0.0, turn.abs() < pi
 
-// Returns the legs in order. A point that the polyline runs straight through isn't a corner, so it
-// doesn't end a leg, or take room from a bend.
-pub fn legs_of(points: [Point]) -> List<Leg> fails Problem {
-  claim if succeeds { result.size > 0 }
+// Returns each leg once, in order of the points that they leave. A point that the track runs
+// straight through isn't a corner, so it doesn't end a leg, or take room from a bend.
+pub fn legs_of(points: [Point], form: Form) -> List<Leg> fails Problem {
+  // The legs run end to end, so no stretch goes unchecked.
+  claim if succeeds { result.size > 0 and cover(result, points, form) }
+
+  // Each leg that leads into another does so at a point that isn't an end.
   claim if succeeds {
-    every index in 1..result.size { 0 < result[index].from < points.size - 1 }
+    every index in 0..result.size - form.first_inner {
+      form.first_inner <= result[index].to < points.size - form.first_inner
+    }
   }
 
-  // The legs run end to end from the first point to the last, so no stretch goes unchecked.
-  claim if succeeds {
-    are_chained(result, points) and point_after(result, result.size) == points.size - 1
+  claim if succeeds or fails :out_of_range or fails :turns_back(_) {
+    every at in 0..points.size { not is_repeated(points, form, at) }
   }
 
-  if points.size < 2 { fail :too_few_points }
+  if points.size < form.min_points { fail :too_few_points }
   if points.find_where(point => not point.is_finite()) is some(index) { fail :bad_point(index) }
 
   // A repeated point is refused and not merged, since its two radii could disagree.
-  if find_repeat(points) is some(index) { fail :repeated_point(index) }
+  if find_repeat(points, form) is some(index) { fail :repeated_point(index) }
 
-  var legs = straights_of(points) catch TooLong { fail :out_of_range }
-  for index in 1..legs.size {
-    invariant are_chained(legs, points) and point_after(legs, legs.size) == points.size - 1
+  var legs = match form {
+    :open => legs_along(points)
+    :closed => legs_round(points)
+  } catch TooLong {
+    fail :out_of_range
+  }
 
-    legs[index] = legs[index].after(legs[index - 1])
+  for index in form.first_inner..legs.size {
+    invariant legs.size > 0 and cover(legs, points, form)
+
+    previous = index_before(index, legs.size)
+    if legs[previous].turns_back_into(legs[index]) { fail :turns_back(legs[index].from) }
+    legs[previous].turn = legs[previous].turn_into(legs[index])
   }
 
   legs
 }
 
-// Returns the legs that a lap of a circuit runs along. The first leaves point 0 or runs through it.
-// The lap ends on that leg too, so it's listed again, with the turn and the heading that it has
-// then.
-pub fn lap_legs_of(points: [Point]) -> List<Leg> fails Problem {
-  claim if succeeds { go_once_round(result, points) }
-  claim if succeeds or fails :out_of_range or fails :turns_back(_) {
-    every at in 0..points.size { not is_repeated_round(points, at) }
-  }
-
-  if points.size < 3 { fail :too_few_points }
-  if points.find_where(point => not point.is_finite()) is some(index) { fail :bad_point(index) }
-
-  closed = points.last_items(1) + points
-  prove every at in 0..points.size { is_repeated_round(points, at) == is_repeated(closed, at + 1) }
-  if find_repeat(closed) is some(index) { fail :repeated_point(index - 1) }
-
-  var legs = straights_round(points) catch TooLong { fail :out_of_range }
-
-  // A lap comes to a corner at point 0 last, but a reversal there has to be named first.
-  if legs[0].from == 0 and legs[legs.size - 2].turns_back_into(legs[0]) { fail :turns_back(0) }
-  for index in 1..legs.size {
-    invariant go_once_round(legs, points)
-
-    legs[index] = legs[index].after(legs[index - 1])
-  }
-
-  legs
-}
-
-// Returns the whole turns between a lap's first leg and its return to that leg.
-pub fn whole_turns_of(legs: [Leg]) -> Int {
-  turns = (legs[legs.size - 1].heading - legs[0].heading) / tau
-  turns.round().to_int() else panic("each leg adds less than half a turn")
+// Round a circuit, the last point or leg comes before the first.
+fn index_before(index: Int, count: Int) -> Int {
+  if index == 0 { count - 1 } else { index - 1 }
 }
 
 // Finds the first point whose distance from the one before it is at most a trillionth of the
-// largest coordinate. That's of the whole polyline, since a point near the origin can carry the
+// largest coordinate. That's of the whole track, since a point near the origin can carry the
 // rounding of one that's far away.
-fn find_repeat(points: [Point]) -> Int? {
+fn find_repeat(points: [Point], form: Form) -> Int? {
   proved require points.all(point => point.is_finite())
 
-  claim if result is some(at) { is_repeated(points, at) }
-  claim every at in 1..(result else points.size) { not is_repeated(points, at) }
+  claim if result is some(at) { is_repeated(points, form, at) }
+  claim every at in 0..(result else points.size) { not is_repeated(points, form, at) }
 
   farthest = try points.max_by(point => point.max_abs_component())
   largest = farthest.max_abs_component()
@@ -105,23 +95,23 @@ fn find_repeat(points: [Point]) -> Int? {
   prove every point in points { point.max_abs_component() <= largest }
   prove every point in points { max(point.x.abs(), point.y.abs()) / (1e12 / zoom) <= limit }
   prove any point in points { max(point.x.abs(), point.y.abs()) / (1e12 / zoom) == limit }
-  for index in 1..points.size {
+  for index in form.first_inner..points.size {
+    previous = points[index_before(index, points.size)]
+
     // The limit covers an exact repeat too, but the prover can't tell that its hypot is 0.
-    if points[index] == points[index - 1] { return index }
-    span = (points[index] - points[index - 1]).scale(zoom)
+    if points[index] == previous { return index }
+    span = (points[index] - previous).scale(zoom)
     if span.x.hypot(span.y) <= limit { return index }
   }
 
   none
 }
 
-// Returns the legs without their turns.
-fn straights_of(points: [Point]) -> List<Leg> fails TooLong {
+// Returns a polyline's legs without their turns.
+fn legs_along(points: [Point]) -> List<Leg> fails TooLong {
   proved require points.size >= 2
 
-  claim if succeeds {
-    are_chained(result, points) and point_after(result, result.size) == points.size - 1
-  }
+  claim if succeeds { go_end_to_end(result, points) }
 
   var legs = List<Leg>()
   for to in 1..points.size {
@@ -145,20 +135,14 @@ fn straights_of(points: [Point]) -> List<Leg> fails TooLong {
   legs
 }
 
-// Returns a lap's legs without their turns.
-fn straights_round(points: [Point]) -> List<Leg> fails TooLong {
+// Returns a circuit's legs without their turns.
+fn legs_round(points: [Point]) -> List<Leg> fails TooLong {
   claim if succeeds { go_once_round(result, points) }
 
   corners = corners_round(points)
-  stops = if corners[0] == 0 {
-    corners + corners[..2]
-  } else {
-    corners.last_items(1) + corners + corners[..1]
-  }
-
   var legs = List<Leg>()
-  for index in 1..stops.size {
-    legs.push(leg_between(points, stops[index - 1], stops[index]))
+  for index, corner in corners {
+    legs.push(leg_between(points, corner, corners.get(index + 1) else corners[0]))
   }
 
   legs
@@ -174,9 +158,9 @@ fn corners_round(points: [Point]) -> List<Int> fails TooLong {
   // wherever the list does.
   cut = points.find_min_by(point => (point.x, point.y)) else panic("a circuit has points")
   ring = points[cut..] + points[..cut + 1]
-  straights = straights_of(ring)
-  found = straights.map(leg => leg.from)
-  proof every_leg_is_inside(straights, ring)
+  legs = legs_along(ring)
+  found = legs.map(leg => leg.from)
+  proof every_leg_is_inside(legs, ring)
 
   // The cut may be on a straight. Once that's whole, it can take in more points at either end.
   var first = 0, last = found.size - 1
@@ -233,34 +217,22 @@ fn Leg.turns_back_into(self, next: Leg) -> Bool {
   @is_in_line_with(next) and @direction.dot(next.direction) < min_reversal.cos()
 }
 
-// Returns this leg with the turn that leads into it.
-fn Leg.after(self, previous: Leg) -> Leg fails Problem {
-  claim succeeds or fails :turns_back(_)
+fn Leg.turn_into(self, next: Leg) -> F64 {
+  @direction.cross(next.direction).atan2(@direction.dot(next.direction))
+}
 
-  if previous.turns_back_into(self) { fail :turns_back(@from) }
-  turn = previous.direction.cross(@direction).atan2(previous.direction.dot(@direction))
-
-  // Only whole turns are carried over. Adding up the angles would let the heading drift.
-  whole_turns = ((previous.heading + turn - @heading) / tau).round()
-  Leg { ..self, turn, heading: @heading + whole_turns * tau }
+// Returns this leg's heading, plus the whole turns that bring it nearest to another.
+pub fn Leg.heading_near(self, other: F64) -> F64 {
+  @heading + ((other - @heading) / tau).round() * tau
 }
 
 // The claims are written in these terms.
 
 // Whether a point is the same as the one before it, or their distance is at most a trillionth of
-// some coordinate of the polyline, and so of its largest.
-pub spec fn is_repeated(points: [Point], at: Int) -> Bool {
-  if not (0 < at < points.size) { return false }
-  (before, here) = (points[at - 1], points[at])
-  distance = ((here.x - before.x) * zoom).hypot((here.y - before.y) * zoom)
-  here == before or any point in points {
-    distance <= max(point.x.abs(), point.y.abs()) / (1e12 / zoom)
-  }
-}
-
-// The same for a circuit, where the point before point 0 is the last.
-pub spec fn is_repeated_round(points: [Point], at: Int) -> Bool {
-  if not (0 <= at < points.size) { return false }
+// some coordinate of the track, and so of its largest. Only on a circuit is there one before
+// point 0.
+pub spec fn is_repeated(points: [Point], form: Form, at: Int) -> Bool {
+  if not (0 <= at < points.size) or (at == 0 and form is :open) { return false }
   (before, here) = (points[if at == 0 { points.size - 1 } else { at - 1 }], points[at])
   distance = ((here.x - before.x) * zoom).hypot((here.y - before.y) * zoom)
   here == before or any point in points {
@@ -295,23 +267,26 @@ spec fn are_chained(legs: [Leg], points: [Point]) -> Bool {
   }
 }
 
-// Whether legs run end to end from the one that leaves point 0 or runs through it, round to that
-// one again. Their corners only go down in number once, so they pass each point once.
-pub spec fn go_once_round(legs: [Leg], points: [Point]) -> Bool {
-  legs.size >= 2
+spec fn go_end_to_end(legs: [Leg], points: [Point]) -> Bool {
+  are_chained(legs, points) and point_after(legs, legs.size) == points.size - 1
+}
+
+// Whether each leg leads into the next, and the last into the first. They leave their corners in
+// order, so they pass each point once.
+spec fn go_once_round(legs: [Leg], points: [Point]) -> Bool {
+  legs.size > 0
+    and legs[legs.size - 1].to == legs[0].from
     and (every leg in legs { leg.is_measured_on(points) })
-    and (every index in 1..legs.size { legs[index].from == legs[index - 1].to })
-    and legs[legs.size - 1].from == legs[0].from
-    and legs[legs.size - 1].to == legs[0].to
-    and (legs[0].from == 0 or legs[0].to > 0)
-    and every index in first_listed(legs) + 1..first_listed(legs) + legs.size - 1 {
-      legs[index - 1].from < legs[index].from
+    and every index in 1..legs.size {
+      legs[index - 1].from < legs[index - 1].to == legs[index].from
     }
 }
 
-// Returns which of a lap's legs leaves its lowest corner.
-pub spec fn first_listed(legs: [Leg]) -> Int {
-  if legs.size > 0 and legs[0].from != 0 { 1 } else { 0 }
+pub spec fn cover(legs: [Leg], points: [Point], form: Form) -> Bool {
+  match form {
+    :open => go_end_to_end(legs, points)
+    :closed => go_once_round(legs, points)
+  }
 }
 
 proof fn every_leg_is_inside(legs: [Leg], points: [Point]) {

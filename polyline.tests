@@ -1,24 +1,18 @@
 import vectors { vec2 }
 import ./tests/helpers { through, toward }
 
-fn legs_through(pairs: [(F64, F64)]) -> List<Leg> { legs_of(through(pairs)) }
+fn legs_through(pairs: [(F64, F64)]) -> List<Leg> { legs_of(through(pairs), :open) }
 
 test "a left turn is positive, and a right turn is negative" {
   legs = legs_through([(0.0, 0.0), (4.0, 0.0), (4.0, 3.0), (9.0, 3.0)])
   expect legs.map(leg => leg.length) == [4.0, 3.0, 5.0]
-  expect legs.map(leg => leg.turn) == [0.0, pi / 2.0, -pi / 2.0]
-}
-
-test "the heading keeps counting around a loop" {
-  square = [(0.0, 0.0), (1.0, 0.0), (1.0, 1.0), (0.0, 1.0)]
-  legs = legs_of(List.filled_by(41, index => vec2(square[index % 4].0, square[index % 4].1)))
-  for index, leg in legs { expect leg.heading.is_near(F64(index) * pi / 2.0, 1e-13) }
+  expect legs.map(leg => leg.turn) == [pi / 2.0, -pi / 2.0, 0.0]
 }
 
 test "points along a slanted line aren't corners" (x: i16, y: i16, step_x: i8, step_y: u8) {
   start = vec2(F64(x) * 100.1, F64(y) / 7.0)
   step = vec2(F64(step_x) / 10.0, F64(step_y) / 3.0 + 0.1)
-  legs = legs_of(List.filled_by(50, index => start + step.scale(F64(index))))
+  legs = legs_of(List.filled_by(50, index => start + step.scale(F64(index))), :open)
   expect legs.map(leg => (leg.from, leg.to)) == [(0, 49)]
 }
 
@@ -33,12 +27,12 @@ test "a point is on a line up to 8 roundings from it, wherever the line is and w
   (roundings, legs) = each((0.0, 1), (7.0, 1), (-7.0, 1), (9.5, 2), (-9.5, 2))
   offset = vec2(-step.y, step.x).scale(roundings * rounding / 5.0)
   point = start + step.scale(each(1.0, 199.0) * scale) + offset
-  expect legs_of([start, point, end]).size == legs
-  expect legs_of([end, point, start]).size == legs
+  expect legs_of([start, point, end], :open).size == legs
+  expect legs_of([end, point, start], :open).size == legs
 
   // Halfway along a line, the allowance is half as wide.
   middle = start + step.scale(100.0 * scale) + offset.scale(0.5)
-  expect legs_of([start, middle, end]).size == legs
+  expect legs_of([start, middle, end], :open).size == legs
 }
 
 test "points within a rounding of a line are one leg, from either end" (
@@ -58,22 +52,22 @@ test "points within a rounding of a line are one leg, from either end" (
   }
 
   points.push(last)
-  expect legs_of(points).size == 1
-  expect legs_of(points.reversed()).size == 1
+  expect legs_of(points, :open).size == 1
+  expect legs_of(points.reversed(), :open).size == 1
 }
 
 test "a straight that's made by adding up a thousand steps is one leg" (heading: i8) {
   var points: List<Point> = [vec2(-310.5, 77.7)]
   for index in 0..1000 { points.push(points[index] + toward(F64(heading))) }
 
-  expect legs_of(points).size == 1
+  expect legs_of(points, :open).size == 1
 }
 
 test "a gentle curve strays from its legs by no more than 8 roundings for each point" {
   // Each point is well within a rounding of the line between its neighbors.
   bow = each(1e-12, 1e-11, 1e-10)
   points = List.filled_by(20_000, index => vec2(F64(index), 4e6 + bow * F64(index * index)))
-  for leg in legs_of(points) {
+  for leg in legs_of(points, :open) {
     limit = 8.0 * F64.epsilon() * 4e6 * F64(leg.to - leg.from)
     for point in points[leg.from..leg.to] {
       expect leg.direction.cross(point - points[leg.from]).abs() <= limit
@@ -101,9 +95,9 @@ test "a polyline turns back if it returns to within rounding of its line, and on
   if each(false, true) { points.reverse() }
 
   if roundings < 8.0 {
-    expect legs_of(points) fails :turns_back(1)
+    expect legs_of(points, :open) fails :turns_back(1)
   } else {
-    expect legs_of(points).size == 2
+    expect legs_of(points, :open).size == 2
   }
 }
 
@@ -148,24 +142,24 @@ test "a polyline that can't be followed is refused, and the point is named" {
   expect legs_through([(-1e308, 0.0), (1e308, 0.0)]) fails :out_of_range
 }
 
-fn lap_through(pairs: [(F64, F64)]) -> List<Leg> { lap_legs_of(through(pairs)) }
+fn lap_through(pairs: [(F64, F64)]) -> List<Leg> { legs_of(through(pairs), :closed) }
 
 // Returns a circuit's corners in order, as they're found when its list starts at another point.
 fn corners_from(points: [Point], start: Int) -> List<Int> {
-  legs = lap_legs_of(points[start..] + points[..start])
-  legs[1..].map(leg => (leg.from + start) % points.size).sorted()
+  legs = legs_of(points[start..] + points[..start], :closed)
+  legs.map(leg => (leg.from + start) % points.size).sorted()
 }
 
-test "a lap starts and ends on the leg that leaves point 0, a whole turn apart" {
+test "a circuit has each leg once, and the last turns into the first" {
   legs = lap_through([(0.0, 0.0), (4.0, 0.0), (4.0, 3.0), (0.0, 3.0)])
-  expect legs.map(leg => (leg.from, leg.to)) == [(0, 1), (1, 2), (2, 3), (3, 0), (0, 1)]
-  expect legs.map(leg => leg.heading / pi) == [0.0, 0.5, 1.0, 1.5, 2.0]
-  expect legs[1..].all(leg => leg.turn == pi / 2.0)
+  expect legs.map(leg => (leg.from, leg.to)) == [(0, 1), (1, 2), (2, 3), (3, 0)]
+  expect legs.map(leg => leg.heading / pi) == [0.0, 0.5, 1.0, -0.5]
+  expect legs.all(leg => leg.turn == pi / 2.0)
 }
 
 test "a leg can run through point 0, and through the points on each side of it" {
   legs = lap_through([(2.0, 0.0), (3.0, 0.0), (4.0, 0.0), (4.0, 3.0), (0.0, 0.0), (1.0, 0.0)])
-  expect legs.map(leg => (leg.from, leg.to)) == [(4, 2), (2, 3), (3, 4), (4, 2)]
+  expect legs.map(leg => (leg.from, leg.to)) == [(2, 3), (3, 4), (4, 2)]
 }
 
 test "a circuit's leftmost point isn't a corner if only rounding puts it there" (noise: [i8; 9]) {

@@ -1,6 +1,6 @@
 // Fits the circuits whose answers are known, through what a user can call.
 import clothoid { Circuit, Pose, Progress, smooth, smooth_circuit }
-import math { tau }
+import math { pi, tau }
 import vectors { vec2 }
 import ./helpers { circuit_of, expect_pose, is_about, rate, rectangle, through }
 
@@ -28,6 +28,11 @@ test "a lap starts at point 0 if that's on a straight, which it splits" {
   (first, last) = (lap.pieces[0], lap.pieces[16])
   expect first.shape() == :straight and is_about(first.curve.length, 173.142062)
   expect last.shape() == :straight and is_about(last.curve.length, 73.142062)
+}
+
+test "a lap starts and ends on the same leg, a whole turn apart" {
+  straights = started_at(150.0).lap.pieces.filter(piece => piece.shape() == :straight)
+  expect straights.map(piece => piece.curve.start.heading / pi) == [0.0, 0.5, 1.0, 1.5, 2.0]
 }
 
 test "a bend that runs past point 0 moves the start line to its end on that leg" {
