@@ -39,6 +39,14 @@ pub data Shortfall { from: Int, to: Int, missing: F64 }
 pub data TooLong {}
 
 internal fn CircuitProblem.of(take problem: Problem) -> CircuitProblem {
+  // It's the same case, and holds the same shortfalls or index.
+  claim result.name == problem.name
+  claim if problem is :too_close(given) { result is :too_close(kept) and identical(kept, given) }
+  claim if problem is :bad_point(at) | :repeated_point(at) | :turns_back(at) | :bad_radius(at) {
+    result is :bad_point(kept) | :repeated_point(kept) | :turns_back(kept) | :bad_radius(kept)
+      and kept == at
+  }
+
   match take problem {
     :too_close(shortfalls) => :too_close(shortfalls)
     :too_few_points => :too_few_points
