@@ -29,6 +29,7 @@ pub fn lay_out(points: [Point], form: Form, legs: [Leg], bends: [Bend]) -> Path 
       and lists_short_legs(refused, legs, room)
   }
 
+  // No path is built from bends that overlap.
   claim if straights_of(legs, bends) returns room and has_short_leg(legs, room) {
     fails :too_close(_)
   }
@@ -50,15 +51,13 @@ pub fn straights_of(legs: [Leg], bends: [Bend]) -> List<Straight> fails CurvePro
   proved require legs.size - 1 <= bends.size <= legs.size
 
   claim if succeeds {
-    result.size == legs.size and every index, straight in result {
-      straight.leg == index
-        and is_setback(straight.before, bends, (if index == 0 { legs.size } else { index }) - 1)
-        and is_setback(straight.after, bends, index)
-    }
+    result.size == legs.size and leave_room(result, bends, bends.size)
   }
 
   var straights = List.filled_by(legs.size, leg => Straight { leg })
   for index, bend in bends {
+    invariant straights.size == legs.size and leave_room(straights, bends, index)
+
     setback = bend.setback()
 
     // A leg has to hold the sum of two setbacks.
@@ -122,9 +121,6 @@ fn join(points: [Point], legs: [Leg], bends: [Bend], straights: [Straight]) -> P
   proved require pass_each_bend(straights, bends.size)
   proved require bends.size > 0 or straights[0].before == straights[0].after == 0.0
 
-  // No path is built from bends that overlap.
-  proved require straights_of(legs, bends) returns room and not has_short_leg(legs, room)
-
   claim if succeeds { result.length > 0.0 and result.final_curvature() == 0.0 }
   claim if succeeds { follows_plan(result, legs, bends) }
 
@@ -164,10 +160,19 @@ fn join(points: [Point], legs: [Leg], bends: [Bend], straights: [Straight]) -> P
 
 // The claims are written in these terms.
 
-// Whether a length is the setback of the bend at an index, or 0 if there's none there.
-spec fn is_setback(length: F64, bends: [Bend], index: Int) -> Bool {
-  if bends.get(index) is some(bend) {
-    bend.setback() returns own and length == own
+// Whether each leg's straight leaves just the room that the first `count` bends take from it.
+spec fn leave_room(straights: [Straight], bends: [Bend], count: Int) -> Bool {
+  every index, straight in straights {
+    spec previous = if index == 0 { straights.size - 1 } else { index - 1 }
+    straight.leg == index
+      and is_setback(straight.before, bends, previous, count)
+      and is_setback(straight.after, bends, index, count)
+  }
+}
+
+spec fn is_setback(length: F64, bends: [Bend], index: Int, count: Int) -> Bool {
+  if 0 <= index < count <= bends.size {
+    bends[index].setback() returns own and length == own
   } else {
     length == 0.0
   }
