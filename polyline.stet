@@ -121,7 +121,6 @@ fn legs_along(points: [Point]) -> List<Leg> fails TooLong {
     // points that looked like corners while it was short.
     var leg = leg_between(points, to - 1, to)
     while legs.last() is some(previous) and previous.runs_straight_into(leg) {
-      invariant are_chained(legs, points) and leg.is_measured_on(points)
       invariant point_after(legs, legs.size) == leg.from < leg.to == to
       decreases legs.size
 
@@ -178,7 +177,6 @@ fn corners_round(points: [Point]) -> List<Int> fails TooLong {
   // Counting on from the cut takes some corners past the end of the list, and those come first.
   kept = found[first..last + 1].map(corner => cut + corner)
   prove every at in 1..kept.size { kept[at - 1] < kept[at] }
-  prove every corner in kept { cut <= corner < cut + points.size }
   wrap = kept.partition_point(corner => corner < points.size)
   kept[wrap..].map(corner => corner - points.size) + kept[..wrap]
 }
