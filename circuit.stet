@@ -20,8 +20,10 @@ internal fn Circuit.of(take lap: Path) -> Circuit {
 
   claim identical(result.lap, lap)
 
+  // The last piece is a straight or a spiral, so it turns by less than a quarter of a circle. That
+  // rounds away, which saves working out where it ends.
   (first, last) = (lap.pieces[0].curve, lap.pieces[lap.pieces.size - 1].curve)
-  turns = (last.end().heading - first.start.heading) / tau
+  turns = (last.start.heading - first.start.heading) / tau
   whole_turns = turns.round().to_int() else panic("each bend adds less than half a turn")
   Circuit { lap, whole_turns }
 }

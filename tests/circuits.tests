@@ -2,7 +2,7 @@
 import clothoid { Circuit, Pose, Progress, smooth, smooth_circuit }
 import math { pi, tau }
 import vectors { vec2 }
-import ./helpers { circuit_of, expect_pose, is_about, rate, rectangle, through }
+import ./helpers { bend_at, circuit_of, expect_pose, is_about, rate, rectangle, through }
 
 const clockwise = [(0.0, 0.0), (0.0, 300.0), (400.0, 300.0), (400.0, 0.0)]
 const eight = [(0.0, 0.0), (300.0, 300.0), (300.0, -300.0), (-300.0, 300.0), (-300.0, -300.0)]
@@ -76,6 +76,13 @@ test "a circuit fits even if the middle of a leg is in a bend" {
   cut = through([(0.0, 85.0)])
   expect smooth(cut + points + cut, radii, rate) fails :too_close([shortfall])
     and is_about(shortfall.missing, 3.575947)
+}
+
+test "a lap that ends in a hairpin's long spiral still makes one whole turn" {
+  side = each(1.0, -1.0)
+  points = through([(0.0, 0.0), (1e5, -500.0 * side), (1e5, 500.0 * side)])
+  circuit = smooth_circuit(points, [1.0, 50.0, 50.0], rate)
+  expect bend_at(circuit.lap, 0).size == 2 and F64(circuit.whole_turns) == side
 }
 
 test "a circuit can go either way round, cross itself, or go round twice" {
