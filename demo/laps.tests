@@ -1,6 +1,6 @@
 import system { FakeLog, FakeStdout }
+import ../tests/helpers { expect_readme_shows }
 
-const readme: [u8] = embed "../README.md"
 const source: [u8] = embed "laps.stet"
 
 test "the example gives the pose at the end of each piece on two laps" {
@@ -19,7 +19,4 @@ test "the example gives the pose at the end of each piece on two laps" {
   expect lines[31] == "2598.591524: (76.857938, -0.000000), 12.566371, 0"
 }
 
-test "README.md shows this same code, with a user's import" {
-  rest = source.cut_bytes("import clothoid").1 else panic("the example imports the package")
-  expect readme.contains(concat(["```stet\nimport local/clothoid", rest, "```"]))
-}
+test "README.md shows this same code, with a user's import" { expect_readme_shows(source) }

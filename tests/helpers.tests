@@ -75,3 +75,11 @@ pub fn expect_pose(found: Pose?, x: F64, y: F64, heading: F64, curvature: F64 = 
   expect is_about(here.position.x, x) and is_about(here.position.y, y)
   expect is_about(here.heading, heading) and is_about(here.curvature, curvature)
 }
+
+pub const readme: [u8] = embed "../README.md"
+
+// README.md's copy of an example has a user's import, and leaves out the comment above that.
+pub fn expect_readme_shows(source: [u8]) {
+  rest = source.cut_bytes("import clothoid").1 else panic("the example imports the package")
+  expect readme.contains(concat(["```stet\nimport local/clothoid", rest, "```"]))
+}
