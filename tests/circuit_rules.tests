@@ -8,7 +8,7 @@ import ./helpers { Plan, bend_at, circuit_pose, toward }
 data Cell { x: Int where 0 <= it <= 6, y: Int where 0 <= it <= 6, radius: u8 }
 
 // This length is too short for the rate at the tighter corners.
-const spiral_lengths: List<F64?> = [none, 12.0]
+const grid_spiral_lengths: List<F64?> = [none, 12.0]
 
 // Slants the grid, so that its straights are only straight to within rounding.
 fn plan_on_grid(cells: [Cell], spacing: F64, slant: i8, spiral_length: F64? = none) -> Plan {
@@ -95,7 +95,7 @@ fn expect_same_bend(bend: [Clothoid], other: [Clothoid]) {
 }
 
 test "each corner gets the bend that it would in an open polyline" (cells: List<Cell>, slant: i8) {
-  plan = plan_on_grid(mended(cells), roomy, slant, each(spiral_lengths))
+  plan = plan_on_grid(mended(cells), roomy, slant, each(grid_spiral_lengths))
   radii = plan.radii + plan.radii + plan.radii
   points = plan.points + plan.points + plan.points
   thrice = smooth(points, radii[1..radii.size - 1], plan.max_rate, plan.spiral_length)
@@ -106,7 +106,7 @@ test "each corner gets the bend that it would in an open polyline" (cells: List<
 }
 
 test "the short legs are those of an open polyline's middle lap" (cells: List<Cell>, slant: i8) {
-  plan = plan_on_grid(mended(cells), each(5.0, 30.0), slant, each(spiral_lengths))
+  plan = plan_on_grid(mended(cells), each(5.0, 30.0), slant, each(grid_spiral_lengths))
   (size, radii) = (plan.points.size, plan.radii + plan.radii + plan.radii + plan.radii)
   points = plan.points + plan.points + plan.points + plan.points
   _ = smooth(
@@ -129,7 +129,7 @@ test "starting the list at another point changes no bend, length or short leg" (
   slant: i8,
   pick: u8,
 ) {
-  plan = plan_on_grid(mended(cells), each(30.0, 100.0, roomy), slant, each(spiral_lengths))
+  plan = plan_on_grid(mended(cells), each(30.0, 100.0, roomy), slant, each(grid_spiral_lengths))
   size = plan.points.size
   start = Int(pick) % size
   moved = plan.started_at(start)
@@ -159,7 +159,7 @@ test "the start line is as near to point 0 as its leg's bends allow" (
   cells: List<Cell>,
   slant: i8,
 ) {
-  var plan = plan_on_grid(mended(cells), roomy, slant, each(spiral_lengths))
+  var plan = plan_on_grid(mended(cells), roomy, slant, each(grid_spiral_lengths))
   if each(false, true) {
     plan = plan.started_on_leg(each(1e-6, 1e-4, 0.4, 0.9999, 0.999_999))
   }
@@ -185,7 +185,7 @@ test "a pose never jumps, at the start line or any other join, on any lap" (
   cells: List<Cell>,
   slant: i8,
 ) {
-  var plan = plan_on_grid(mended(cells), roomy, slant, each(spiral_lengths))
+  var plan = plan_on_grid(mended(cells), roomy, slant, each(grid_spiral_lengths))
   if each(false, true) { plan = plan.started_on_leg(each(1e-6, 0.4, 0.999_999)) }
   circuit = plan.smooth_circuit()
   line = each(0.0, 1.0, -1.0, 3.0, -777.0, 999_999_998.0) * circuit.lap.length
